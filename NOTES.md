@@ -1,0 +1,33 @@
+# Notes
+
+## Open questions about the spec
+- **What is "the student's module"?** The spec gives no language or interface. Here it's one Stet
+  file, src/student.stet, which is built into the grader and keeps its state in the simulated
+  kernel's memory. That lets the grader preempt it at every access, and repeat a run exactly.
+- **A sender posts queued signal 40 and then 35. Which arrives first?** "Lowest number first" says
+  35, and "each sender's order" says 40. Here 35 does, as in POSIX: a sender's order holds among its
+  postings of the same number.
+- **Two senders post the same queued number. Which arrives first?** The spec orders only each
+  sender's own postings, so either may, even if one posting returned before the other began.
+- **Does unblocking itself deliver?** Here it only changes the mask. The thread takes deliveries by
+  a call of their own, and the next one has to be the lowest number that's then unblocked.
+
+## Rules that must always hold
+1. A correct module is never failed, and a history that no sequential order explains is never
+   passed.
+2. An ordinary signal is pending exactly when it has been posted and not yet delivered, so two
+   postings before a delivery are delivered once.
+3. A receiver's queue never holds more than its cap. A posting beyond the cap fails back to its
+   sender and changes nothing, and no other posting fails.
+4. A delivery takes the lowest-numbered signal that's pending and unblocked.
+5. A sender's postings of a queued signal each arrive once, with their payloads, in the order in
+   which it posted them.
+6. The same thread count, cap, number of calls and seed give the same history, so a student can
+   repeat a failure.
+7. A module that crashes or hangs gets a report. It doesn't take the grader with it.
+
+## Other rules
+- The cap counts a receiver's queued postings of all numbers together, and no ordinary signal.
+- A queued signal's bit is in the pending mask while the queue holds a posting of it.
+- Every signal can be blocked, and a blocked signal can still be posted. A thread starts with none
+  pending and none blocked, and may post to itself.
