@@ -1,7 +1,7 @@
 // The spec's rules for one receiver, when its calls come one at a time. A module is judged by them.
 //
 // An Inbox counts queued postings and doesn't list them, so that the search can keep very many
-// Inboxes whatever the cap is. Which posting a delivery has to carry is a rule of its own.
+// Inboxes whatever the cap is. Which posting a delivery has to carry is in sender_order.
 import ./signals { Mask, Ordinary, Queued, Signal, bit, has }
 
 pub type Inbox {

@@ -1,0 +1,129 @@
+// Decides whether some sequential order explains one receiver's history.
+//
+// An order may put a call anywhere between its beginning and its end. Receivers share no state, so
+// a run is explained exactly when each receiver's history is.
+import concurrency_check
+import ./calls { Answer, Call }
+import ./inbox { Inbox }
+import ./sender_order
+import ./signals { Mask, Posting, Signal }
+
+// Why a call can't come next in an order.
+pub type Objection =
+  | expected(Answer)
+  | expected_signal(Signal)    // It had to deliver this signal.
+  | expected_posting(Posting)  // It had to deliver this, the sender's oldest.
+  | not_posted                 // It delivered a posting that wasn't in the queue.
+
+// `position` is that of the first call, by their ends, that no order gets past. `inbox` and
+// `objection` are from one of the orders that get as far as that call.
+pub data Unexplained { position: Int, inbox: Inbox, objection: Objection }
+
+// The start of an order. It has every call before position `next`, and the later ones in `ahead`,
+// which is sorted.
+data Prefix { next: Int, ahead: List<Int>, inbox: Inbox }
+
+fn Prefix.has(self, position: Int) -> Bool { position < @next or @ahead.has(position) }
+
+// `history` has the receiver's calls in the order in which they ended. The search never gives up,
+// and its work grows exponentially with the number of calls that overlap.
+pub fn find_unexplained(cap: Size, history: [Call]) -> Unexplained? {
+  require every i in 1..history.size { history[i - 1].ended < history[i].ended }
+
+  due = sender_order.due_postings(history)
+  open = open_calls(history)
+  var furthest: Unexplained? = none
+
+  first = Prefix { next: 0, ahead: [], inbox: Inbox.new(cap) }
+  outcome = concurrency_check.search(first, key, Int.max_value(), prefix => {
+    if prefix.next == history.size { return none }
+
+    var longer = List<Prefix>()
+    for position in open[prefix.next] {
+      if prefix.has(position) { continue }
+      extended = prefix.extend(history, due, position) catch objection {
+        if position == prefix.next and position > (furthest?.position else -1) {
+          furthest = Unexplained { position, inbox: prefix.inbox, objection }
+        }
+
+        continue
+      }
+
+      longer.push(extended)
+    }
+
+    concurrency_check.Next { place: prefix.next, likely: longer }
+  })
+
+  match outcome {
+    :explained => none
+    :unexplained => furthest else panic("the longest order ends at a call that doesn't fit")
+    :gave_up => panic("the search has no limit")
+  }
+}
+
+fn key(prefix: Prefix) -> (Int, List<Int>, Mask) {
+  (prefix.next, prefix.ahead, prefix.inbox.pending)
+}
+
+// For each call, lists the calls that were under way as it ended, starting with itself. Only those
+// can come next in an order that has all the earlier calls and lacks that one.
+fn open_calls(history: [Call]) -> List<List<Int>> {
+  var open = List.filled(history.size, List<Int>())
+  for position, call in history {
+    for earlier in reverse 0..=position {
+      if history[earlier].ended < call.began { break }
+      open[earlier].push(position)
+    }
+  }
+
+  open
+}
+
+// Puts the call at `position` next, or fails if the rules would then give another answer.
+fn Prefix.extend(self, history: [Call], due: Map<Int, Int>, position: Int) -> Prefix {
+  call = history[position]
+  var longer = self
+  apply(edit longer.inbox, call)
+
+  if call.answer is :delivered(:queued(delivered)) {
+    source = due.get(position) else fail Objection.not_posted
+    if not @has(source) { fail Objection.not_posted }
+    :post_queued(oldest) = history[source].request else panic("only postings are due")
+    if delivered != oldest { fail Objection.expected_posting(oldest) }
+  }
+
+  longer.ahead.insert(longer.ahead.partition_point(other => other < position), position)
+  while longer.ahead.first() == longer.next {
+    _ = longer.ahead.remove(0)
+    longer.next += 1
+  }
+
+  longer
+}
+
+// Makes the call on the inbox, and fails unless that gives the call's own answer.
+fn apply(edit inbox: Inbox, call: Call) {
+  var answer = Answer.done
+  match call.request {
+    :post(signal) => inbox.post(signal)
+    :post_queued(posting) => answer = if inbox.post_queued(posting.signal) {
+      :accepted
+    } else {
+      :full
+    }
+    :block(mask) => inbox.block(mask)
+    :unblock(mask) => inbox.unblock(mask)
+    :read_pending => answer = :pending(inbox.pending)
+    :deliver => {
+      if inbox.deliver() is some(signal) {
+        if call.answer is :delivered(delivery) and delivery.signal() == signal { return }
+        fail Objection.expected_signal(signal)
+      }
+
+      answer = :nothing
+    }
+  }
+
+  if call.answer != answer { fail Objection.expected(answer) }
+}
