@@ -1,0 +1,190 @@
+// Runs simulated threads one at a time, in an order that a seed decides.
+//
+// Each thread is a task, but only the one whose turn it is ever gets past a wait. So the order in
+// which the runtime wakes tasks has no effect, and a run can be repeated exactly.
+import random
+import tasks
+import ./signals { Thread }
+
+// The judge's work doubles with each call that overlaps on one receiver, so further callers wait
+// to begin. Any number of calls may be under way on different receivers.
+pub const max_overlap = 8
+
+// Something that only so many threads may be inside at once. Each receiver has one of each.
+pub type Gate = lock(Thread) | calls(Thread)
+
+table room(gate: Gate) -> Int {
+  :lock(_)  => 1
+  :calls(_) => max_overlap
+}
+
+// What a module did that stops the run.
+pub type Fault =
+  | deadlock
+  | livelock
+  | no_such_thread(Thread)
+  | no_such_slot(Int)
+  | not_holding_lock(Thread)
+  | kept_lock(Thread)
+
+// The run has been stopped, and `Turns.fault` says why.
+pub data Halted {}
+
+pub shared port Turns = Schedule {
+  running,
+  fault,
+  is_open,
+  start,
+  step,
+  enter,
+  leave,
+  lock_held,
+  progress,
+  finish,
+  halt,
+}
+
+data Crowd { inside: List<Thread> = [], waiting: List<Thread> = [] }
+
+pub type Schedule {
+  rng: random.Rng,
+  longest_turn: Int,
+  // How many steps the threads may take, between them, without any call returning.
+  patience: Int,
+  idle_steps: Int = 0,
+  steps_left: Int = 0,
+  current: Thread = 0,
+  ready: List<Thread> = [],
+  unfinished: Int = 0,
+  crowds: Map<Gate, Crowd> = Map(),
+  locks_held: Map<Thread, List<Thread>> = Map(),
+  first_fault: Fault? = none,
+}
+
+const turn_begun = tasks.Notify.new()
+
+// Short turns find races between neighboring steps. Long ones find those that need a thread to
+// stall while another makes several calls.
+const turn_limits = [1, 2, 4, 16, 64]
+
+pub fn Schedule.new(take rng: random.Rng, patience: Int) -> Schedule {
+  longest_turn = turn_limits[rng.below(turn_limits.size)]
+  Schedule { rng, longest_turn, patience }
+}
+
+// Runs `work` on each thread, and returns once all have ended.
+pub fn run_threads(count: Size, work: concurrent fn(Thread) fails Halted) {
+  if count == 0 { return }
+  Turns.start(count)
+  tasks.each_index(count, thread => {
+    wait_for_turn(thread)
+    work(thread)
+    Turns.finish()
+  })
+}
+
+// Gives the other threads a chance to run.
+pub fn preempt() {
+  // A limit on CPU time has to be able to tell a long turn from a loop that takes no steps.
+  if not tasks.yield_now() { fail Halted {} }
+  thread = Turns.running()
+  Turns.step()
+  wait_for_turn(thread)
+}
+
+// Waits until the gate has room for the running thread.
+pub fn enter(gate: Gate) {
+  thread = Turns.running()
+  Turns.enter(gate)
+  wait_for_turn(thread)
+}
+
+pub fn halt(fault: Fault) -> never {
+  Turns.halt(fault)
+  fail Halted {}
+}
+
+// The thread that halts the run fails, and that cancels the others' waits.
+fn wait_for_turn(thread: Thread) {
+  if Turns.fault() is not none { fail Halted {} }
+  is_turn = turn_begun.derive(thread).wait_until(forever, () => Turns.running() == thread)
+  if not is_turn { fail Halted {} }
+}
+
+fn Schedule.running(self) -> Thread uses nothing { @current }
+
+fn Schedule.fault(self) -> Fault? uses nothing { @first_fault }
+
+fn Schedule.is_open(self, gate: Gate) -> Bool uses nothing {
+  (@crowds.get(gate)?.inside.size else 0) < room(gate)
+}
+
+// Returns a receiver whose lock the running thread holds, if there's one.
+fn Schedule.lock_held(self) -> Thread? uses nothing { copy (try @locks_held.get(@current)).first() }
+
+fn Schedule.halt(edit self, fault: Fault) { @first_fault = @first_fault else fault }
+
+fn Schedule.start(edit self, count: Size) {
+  @ready = List.filled_by(count, thread => thread)
+  @unfinished = count
+  @switch()
+}
+
+fn Schedule.step(edit self) {
+  @idle_steps += 1
+  if @idle_steps > @patience { @halt(:livelock) }
+  if @first_fault is not none { return }
+
+  @steps_left -= 1
+  if @steps_left == 0 {
+    @ready.push(@current)
+    @switch()
+  }
+}
+
+// Notes that a call has returned.
+fn Schedule.progress(edit self) { @idle_steps = 0 }
+
+fn Schedule.enter(edit self, gate: Gate) {
+  if @is_open(gate) { return @admit(gate, @current) }
+  @crowds.get_or_insert(gate, Crowd {}).waiting.push(@current)
+  @switch()
+}
+
+// Returns false if the running thread isn't inside the gate.
+fn Schedule.leave(edit self, gate: Gate) -> Bool {
+  edit crowd = @crowds.get(gate) else return false
+  _ = crowd.inside.swap_remove(crowd.inside.find(@current) else return false)
+  if gate is :lock(receiver) {
+    @locks_held.get_or_insert(@current, []).retain(held => held != receiver)
+  }
+
+  if not crowd.waiting.is_empty() {
+    next = crowd.waiting.swap_remove(@rng.below(crowd.waiting.size))
+    @admit(gate, next)
+    @ready.push(next)
+  }
+
+  true
+}
+
+fn Schedule.admit(edit self, gate: Gate, thread: Thread) {
+  @crowds.get_or_insert(gate, Crowd {}).inside.push(thread)
+  if gate is :lock(receiver) { @locks_held.get_or_insert(thread, []).push(receiver) }
+}
+
+fn Schedule.finish(edit self) fails Halted {
+  @unfinished -= 1
+  if @unfinished > 0 { @switch() }
+  if @first_fault is not none { fail Halted {} }
+}
+
+// Begins the turn of a thread that's ready. After a fault the running thread stays, to be blamed.
+fn Schedule.switch(edit self) {
+  if @ready.is_empty() { @halt(:deadlock) }
+  if @first_fault is not none { return }
+
+  @current = @ready.swap_remove(@rng.below(@ready.size))
+  @steps_left = 1 + @rng.below(@longest_turn)
+  turn_begun.derive(@current).wake_all()
+}
