@@ -10,6 +10,8 @@ pub type Request =
   | deliver
   | read_pending
 
+pub fn Request.is_posting(self) -> Bool { self is :post(_) | :post_queued(_) }
+
 pub type Answer =
   | done                 // to post, block and unblock
   | accepted             // to post_queued

@@ -1,0 +1,35 @@
+type Threads = Int where 1 <= it <= 6
+
+test "scripts only make calls that the module interface allows" (
+  seed: Int,
+  threads: Threads,
+  length: u8,
+) {
+  var rng = random.new(seed)
+  all = scripts(edit rng, threads, length)
+  expect all.size == threads
+  for thread, script in all {
+    expect script.size == length
+    for action in script {
+      expect action.receiver < threads
+      expect action.request.is_posting() or action.receiver == thread
+      if action.request is :post_queued(posting) { expect posting.sender == thread }
+      if action.request is :block(mask) | :unblock(mask) { expect (mask & 1) == 0 }
+    }
+  }
+}
+
+test "a few hundred runs post every signal, and to every thread" {
+  var posted: Mask = 0, receivers = Set<Thread>()
+  for seed in 0..300 {
+    var rng = random.new(seed)
+    for action in scripts(edit rng, 4, 20).flat_map(script => script) {
+      if action.request is :post(signal) { posted |= signals.bit(signal) }
+      if action.request is :post_queued(posting) { posted |= signals.bit(posting.signal) }
+      if action.request.is_posting() { receivers.add(action.receiver) }
+    }
+  }
+
+  expect posted == signals.every_signal
+  expect receivers.size == 4
+}
