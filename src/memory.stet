@@ -5,6 +5,7 @@
 import ./signals { Mask, Posting, Thread }
 
 pub shared port Memory = ControlBlocks {
+  reset,
   cap,
   thread_count,
   pending,
@@ -17,12 +18,18 @@ pub shared port Memory = ControlBlocks {
   dequeue,
 }
 
+default Memory = ControlBlocks.new(threads: 0, cap: 0)
+
 data ControlBlock { pending: Mask = 0, blocked: Mask = 0, queue: List<Posting> = [] }
 
 pub type ControlBlocks { queue_cap: Size, blocks: List<ControlBlock> }
 
 pub fn ControlBlocks.new(threads: Size, cap: Size) -> ControlBlocks {
   ControlBlocks { queue_cap: cap, blocks: List.filled(threads, ControlBlock {}) }
+}
+
+fn ControlBlocks.reset(edit self, threads: Size, cap: Size) {
+  self = ControlBlocks.new(threads, cap)
 }
 
 fn ControlBlocks.cap(self) -> Size uses nothing { @queue_cap }

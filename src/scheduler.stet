@@ -31,6 +31,7 @@ pub type Fault =
 pub data Halted {}
 
 pub shared port Turns = Schedule {
+  reset,
   running,
   fault,
   is_open,
@@ -43,6 +44,8 @@ pub shared port Turns = Schedule {
   finish,
   halt,
 }
+
+default Turns = Schedule.new(random.new(0), patience: 0)
 
 data Crowd { inside: List<Thread> = [], waiting: List<Thread> = [] }
 
@@ -109,6 +112,10 @@ fn wait_for_turn(thread: Thread) {
   if Turns.fault() is not none { fail Halted {} }
   is_turn = turn_begun.derive(thread).wait_until(forever, () => Turns.running() == thread)
   if not is_turn { fail Halted {} }
+}
+
+fn Schedule.reset(edit self, take rng: random.Rng, patience: Int) {
+  self = Schedule.new(rng, patience)
 }
 
 fn Schedule.running(self) -> Thread uses nothing { @current }

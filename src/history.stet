@@ -1,0 +1,41 @@
+// Records the calls of a run as they begin and end.
+import ./calls { Answer, Call, Request }
+import ./signals { Thread }
+
+pub shared port History = Recorder { reset, begin, end, record }
+
+default History = Recorder.new(threads: 0)
+
+// A call that's under way.
+pub data OpenCall { caller: Thread, receiver: Thread, request: Request, began: Int }
+
+pub data Record {
+  // Each receiver's calls, in the order in which they ended.
+  histories: List<List<Call>>,
+  // Each thread's call, if it's in one.
+  open: List<OpenCall?>,
+}
+
+pub type Recorder { so_far: Record, clock: Int = 0 }
+
+fn Recorder.new(threads: Size) -> Recorder {
+  Recorder {
+    so_far: Record { histories: List.filled(threads, []), open: List.filled(threads, none) },
+  }
+}
+
+fn Recorder.reset(edit self, threads: Size) { self = Recorder.new(threads) }
+
+fn Recorder.record(self) -> Record uses nothing { @so_far }
+
+fn Recorder.begin(edit self, caller: Thread, receiver: Thread, request: Request) {
+  @clock += 1
+  @so_far.open[caller] = OpenCall { caller, receiver, request, began: @clock }
+}
+
+fn Recorder.end(edit self, caller: Thread, answer: Answer) {
+  @clock += 1
+  open = @so_far.open[caller].take() else panic("a call begins before it ends")
+  call = Call { caller, request: open.request, answer, began: open.began, ended: @clock }
+  @so_far.histories[open.receiver].push(call)
+}

@@ -1,0 +1,105 @@
+// Runs a module once, on a freshly reset machine, and records what happens.
+import random
+import runtime
+import tasks
+import ./calls { Answer, Request }
+import ./history { History, Record }
+import ./memory { Memory }
+import ./scheduler { Fault, Halted, Turns }
+import ./signals { Thread }
+import ./subsystem { Subsystem }
+import ./workload { Action }
+
+pub type Count = Size where it >= 1
+
+// All that decides a run. Each thread makes `calls` calls, before the last ones that drain it.
+pub data Setup { threads: Count, cap: Size, calls: Count, seed: Int }
+
+// When a module counts as hung. Both are far beyond what any working call needs.
+pub data Patience {
+  // For each thread, the steps that may pass without any call returning.
+  steps: Size = 100_000,
+  // The CPU time that a module may use between two steps.
+  cpu: Duration = 2s,
+}
+
+// Why a run ended early.
+pub type Cause = fault(Fault) | panic(tasks.StopDetails) | busy_loop
+
+pub data Crash { thread: Thread, cause: Cause }
+pub data Run { record: Record, crash: Crash? }
+
+// The run was stopped for a reason that may not be the module's, such as a lack of memory.
+pub data Interrupted { reason: tasks.StopReason }
+
+pub fn run(module: any Subsystem, setup: Setup, patience: Patience = Patience {}) -> Run {
+  // The cap and the thread count are mixed in, so that one seed doesn't try one workload on all.
+  var rng = random.stream(random.stream(setup.seed, setup.threads).next(), setup.cap)
+  scripts = workload.scripts(edit rng, setup.threads, setup.calls)
+
+  Memory.reset(setup.threads, setup.cap)
+  History.reset(setup.threads)
+  Turns.reset(rng, patience.steps * setup.threads)
+
+  cause = contain(patience, () => run_scripts(module, scripts))
+  crash = cause.map(found => Crash { thread: Turns.running(), cause: found })
+  Run { record: History.record(), crash }
+}
+
+fn contain(patience: Patience, work: concurrent fn() fails Halted) -> Cause? {
+  tasks.isolated(limits: tasks.Limits { cpu: :per_slice(patience.cpu) }, work) catch failure {
+    return match failure {
+      Halted(_) => :fault(Turns.fault() else fail Interrupted { reason: :canceled })
+      tasks.StopReport(report) => match report.reason {
+        :panic => :panic(runtime.last_stop() else panic("the run was just stopped"))
+        :cpu => :busy_loop
+        :memory | :canceled | :shutdown => fail Interrupted { reason: report.reason }
+      }
+    }
+  }
+
+  none
+}
+
+fn run_scripts(module: any Subsystem, scripts: [List<Action>]) {
+  scheduler.run_threads(
+    scripts.size,
+    thread => for action in scripts[thread] {
+      _ = call(module, thread, action.receiver, action.request)
+    },
+  )
+
+  var postings = List.filled(scripts.size, 0)
+  for script in scripts {
+    for action in script {
+      if action.request.is_posting() { postings[action.receiver] += 1 }
+    }
+  }
+
+  scheduler.run_threads(scripts.size, thread => drain(module, thread, postings[thread]))
+}
+
+// Takes all that's left, so that a signal which was lost or made up shows in the history. A module
+// that delivers more than was posted has shown that already, so this needn't wait for it to stop.
+fn drain(module: any Subsystem, thread: Thread, postings: Int) {
+  _ = call(module, thread, thread, :unblock(signals.every_signal))
+  for _ in 0..=postings {
+    if call(module, thread, thread, :deliver) is :nothing { break }
+  }
+
+  _ = call(module, thread, thread, :read_pending)
+}
+
+fn call(module: any Subsystem, caller: Thread, receiver: Thread, request: Request) -> Answer {
+  scheduler.enter(:calls(receiver))
+  History.begin(caller, receiver, request)
+  answer = subsystem.perform(module, receiver, request)
+  if Turns.fault() is not none { fail Halted {} }  // The module may have caught the failure.
+  if Turns.lock_held() is some(held) { scheduler.halt(:kept_lock(held)) }
+
+  History.end(caller, answer)
+  Turns.progress()
+  if not Turns.leave(:calls(receiver)) { panic("the caller entered above") }
+  scheduler.preempt()
+  answer
+}

@@ -1,0 +1,51 @@
+import sim
+import ./judge
+import ./reference { Reference }
+
+type Few = Int where 1 <= it <= 12
+
+test "the reference module's histories are all explained" (threads: Few, cap: u8, seed: Int) {
+  result = run(Reference {}, Setup { threads, cap, calls: 15, seed })
+  expect result.crash is none
+  expect result.record.open.all(open => open is none)
+  for history in result.record.histories { expect judge.find_unexplained(cap, history) is none }
+}
+
+test "a run ends with every thread drained" (threads: Few, seed: Int) {
+  result = run(Reference {}, Setup { threads, cap: 100, calls: 10, seed })
+  for history in result.record.histories {
+    expect history.last_items(2).map(last => last.answer) == [:nothing, :pending(0)]
+  }
+}
+
+test "a setup gives one history, however the runtime orders the tasks" {
+  setup = Setup { threads: 3, cap: 2, calls: 4, seed: 7 }
+  expected = run(Reference {}, setup).record
+  expect run(Reference {}, Setup { ..setup, seed: 8 }).record != expected
+  simulate(() => {
+    // A run that's stopped from outside fails. It's never blamed on the module.
+    result = run(Reference {}, setup) catch Interrupted(_) {
+      expect Sim.has_faults()
+      return
+    }
+
+    expect result.crash is none
+    expect result.record == expected
+  })
+}
+
+test "calls on one receiver overlap, up to the limit" {
+  var most = 0
+  for seed in 0..5 {
+    for history in run(
+      Reference {},
+      Setup { threads: 40, cap: 2, calls: 5, seed },
+    ).record.histories {
+      for one in history {
+        most = max(most, history.count(other => other.began <= one.began < other.ended))
+      }
+    }
+  }
+
+  expect most == scheduler.max_overlap
+}
