@@ -2,18 +2,23 @@
 import ./calls { Answer, Call, Request }
 import ./signals { Thread }
 
-pub shared port History = Recorder { reset, begin, end, record }
+pub shared port History = Recorder { reset, begin, end, note_overflow, record }
 
 default History = Recorder.new(threads: 0)
 
 // A call that's under way.
 pub data OpenCall { caller: Thread, receiver: Thread, request: Request, began: Int }
 
+// `call` took the queue of thread `queue` over its cap.
+pub data Overflow { call: OpenCall, queue: Thread }
+
 pub data Record {
   // Each receiver's calls, in the order in which they ended.
   histories: List<List<Call>>,
   // Each thread's call, if it's in one.
   open: List<OpenCall?>,
+  // The first one, if there were any.
+  overflow: Overflow? = none,
 }
 
 pub type Recorder { so_far: Record, clock: Int = 0 }
@@ -38,4 +43,9 @@ fn Recorder.end(edit self, caller: Thread, answer: Answer) {
   open = @so_far.open[caller].take() else panic("a call begins before it ends")
   call = Call { caller, request: open.request, answer, began: open.began, ended: @clock }
   @so_far.histories[open.receiver].push(call)
+}
+
+fn Recorder.note_overflow(edit self, caller: Thread, queue: Thread) {
+  call = @so_far.open[caller] else panic("a module only runs inside a call")
+  if @so_far.overflow is none { @so_far.overflow = Overflow { call, queue } }
 }

@@ -1,0 +1,72 @@
+// What a student's module may ask of the kernel.
+//
+// Each thread has a pending mask, a blocked mask, a queue and a lock, and the module keeps all its
+// state there. Each function but `cap` is one step, and other threads may run before any step.
+// Misuse halts the run, with a failure that the module only has to let pass.
+import ./history { History }
+import ./memory { Memory }
+import ./scheduler { Turns }
+import ./signals { Mask, Posting, Thread }
+
+// How many postings each queue may hold.
+pub fn cap() -> Size { Memory.cap() }
+
+pub fn pending(thread: Thread) -> Mask {
+  step(thread)
+  Memory.pending(thread)
+}
+
+pub fn set_pending(thread: Thread, mask: Mask) {
+  step(thread)
+  Memory.set_pending(thread, mask)
+}
+
+pub fn blocked(thread: Thread) -> Mask {
+  step(thread)
+  Memory.blocked(thread)
+}
+
+pub fn set_blocked(thread: Thread, mask: Mask) {
+  step(thread)
+  Memory.set_blocked(thread, mask)
+}
+
+// Returns a copy of the thread's queue.
+pub fn queue(thread: Thread) -> List<Posting> {
+  step(thread)
+  Memory.queue(thread)
+}
+
+pub fn queue_size(thread: Thread) -> Size {
+  step(thread)
+  Memory.queue_size(thread)
+}
+
+// Adds the posting at the end. Going over the cap fails the module, even if only for a moment.
+pub fn enqueue(thread: Thread, posting: Posting) {
+  step(thread)
+  Memory.enqueue(thread, posting)
+  if Memory.queue_size(thread) > cap() { History.note_overflow(Turns.running(), thread) }
+}
+
+// Removes the posting in this slot, counting from 0, and moves the later ones up.
+pub fn dequeue(thread: Thread, slot: Int) -> Posting {
+  step(thread)
+  Memory.dequeue(thread, slot) else scheduler.halt(:no_such_slot(slot))
+}
+
+// Waits for the thread's lock. It isn't reentrant, and a call has to release it before it returns.
+pub fn lock(thread: Thread) {
+  step(thread)
+  scheduler.enter(:lock(thread))
+}
+
+pub fn unlock(thread: Thread) {
+  step(thread)
+  if not Turns.leave(:lock(thread)) { scheduler.halt(:not_holding_lock(thread)) }
+}
+
+fn step(thread: Thread) {
+  if thread >= Memory.thread_count() { scheduler.halt(:no_such_thread(thread)) }
+  scheduler.preempt()
+}

@@ -1,0 +1,67 @@
+// A module that misbehaves in a chosen way, for the tests of what the grader then reports.
+import ./kernel
+import ./reference { Reference }
+import ./signals { Delivery, Mask, Ordinary, Posting, Thread }
+import ./stress { Patience, Run, Setup }
+import ./subsystem { Subsystem }
+
+pub type Misuse =
+  | panics
+  | computes_forever
+  | spins
+  | locks_twice
+  | keeps_lock
+  | unlocks_free_lock
+  | hides_its_halt
+  | reads_missing_thread
+  | dequeues_missing_slot
+  | overfills_briefly
+  | delivers_forever
+
+// It's the reference module, but for what it does as it takes a delivery.
+pub data Misbehaving { misuse: Misuse }
+
+pub Misbehaving is Subsystem {
+  fn post(self, receiver: Thread, signal: Ordinary) { Reference {}.post(receiver, signal) }
+
+  fn post_queued(self, receiver: Thread, posting: Posting) -> Bool {
+    Reference {}.post_queued(receiver, posting)
+  }
+
+  fn block(self, thread: Thread, mask: Mask) { Reference {}.block(thread, mask) }
+
+  fn unblock(self, thread: Thread, mask: Mask) { Reference {}.unblock(thread, mask) }
+
+  fn pending(self, thread: Thread) -> Mask { Reference {}.pending(thread) }
+
+  fn deliver(self, thread: Thread) -> Delivery? {
+    match @misuse {
+      :panics => panic("not written yet")
+      :computes_forever => {
+        var odd: u64 = 1
+        while odd != 0 { odd = odd *% 3 +% 2 }
+      }
+      :spins => loop { _ = kernel.pending(thread) }
+      :locks_twice => for _ in 0..2 { kernel.lock(thread) }
+      :keeps_lock => kernel.lock(thread)
+      :unlocks_free_lock => kernel.unlock(thread)
+      :hides_its_halt => {
+        kernel.unlock(thread) catch _ {}
+        return none
+      }
+      :reads_missing_thread => _ = kernel.pending(99)
+      :dequeues_missing_slot => _ = kernel.dequeue(thread, -1)
+      :overfills_briefly => {
+        kernel.enqueue(thread, Posting { signal: 32, sender: thread, payload: 0 })
+        _ = kernel.dequeue(thread, 0)
+      }
+      :delivers_forever => return :ordinary(1)
+    }
+
+    Reference {}.deliver(thread)
+  }
+}
+
+pub fn run_with(misuse: Misuse, setup: Setup) -> Run {
+  stress.run(Misbehaving { misuse }, setup, Patience { steps: 100, cpu: 200ms })
+}

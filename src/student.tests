@@ -1,0 +1,33 @@
+import sim
+import ./memory { Memory }
+import ./scheduler { Turns }
+import ./stress { Setup }
+import ./verdict
+
+type Few = Int where 1 <= it <= 12
+type SmallCap = Int where 0 <= it <= 5
+
+test "the worked solution passes" (threads: Few, cap: SmallCap, seed: Int) {
+  run = stress.run(Student {}, Setup { threads, cap, calls: 20, seed })
+  expect verdict.find_problem(cap, run) is none
+}
+
+// The mask may lag behind the queue while a thread holds the lock, but the cap always holds.
+fn queue_is_sound(thread: Thread) -> Bool {
+  queue = Memory.queue(thread)
+  if queue.size > Memory.cap() { return false }
+
+  not Turns.is_open(:lock(thread)) or every signal in 32..64 {
+    signals.has(Memory.pending(thread), signal) == queue.any(posting => posting.signal == signal)
+  }
+}
+
+fn queues_are_sound() -> Bool {
+  every thread in 0..Memory.thread_count() { queue_is_sound(thread) }
+}
+
+test "at every step, each queue is within its cap, and matches its mask unless it's locked" {
+  setup = Setup { threads: 3, cap: each(1, 2), calls: 12, seed: each(0..8) }
+  run = always(queues_are_sound, () => stress.run(Student {}, setup))
+  expect run.crash is none
+}

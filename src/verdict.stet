@@ -1,0 +1,27 @@
+// Decides what, if anything, was wrong with a run.
+import ./history { Overflow }
+import ./judge { Unexplained }
+import ./signals { Thread }
+import ./stress { Crash, Run }
+
+pub type Problem =
+  | crash(Crash)
+  | unexplained(receiver: Thread, Unexplained)
+  // Every answer is explained, but a queue was over its cap for a while.
+  | overflow(Overflow)
+
+// If several receivers' histories are unexplained, this returns the one that went wrong first.
+pub fn find_problem(cap: Size, run: Run) -> Problem? {
+  // A crash leaves calls without answers, and the others can't be judged without those.
+  if run.crash is some(crash) { return :crash(crash) }
+
+  histories = run.record.histories
+  var found = List<(Thread, Unexplained)>()
+  for receiver, history in histories {
+    if judge.find_unexplained(cap, history) is some(one) { found.push((receiver, one)) }
+  }
+
+  first = found.min_by(((receiver, one)) => histories[receiver][one.position].ended)
+  if first is some((receiver, one)) { return :unexplained(receiver, one) }
+  :overflow(try run.record.overflow)
+}
