@@ -80,14 +80,14 @@ type SmallCap = Int where 0 <= it <= 3
 test "the judge blames the same call as trying every order does" (
   flaw: Flaw,
   cap: SmallCap,
-  seed: Int,
+  seed: stress.Seed,
 ) {
   run = stress.run(Flawed { flaw }, Setup { threads: 3, cap, calls: 6, seed })
   for history in run.record.histories { expect_agreement(cap, history) }
 }
 
 // Swapping two answers makes histories that are nearly right, and that no sample module gives.
-test "they also agree when two answers are swapped" (cap: SmallCap, seed: Int) {
+test "they also agree when two answers are swapped" (cap: SmallCap, seed: stress.Seed) {
   var rng = random.new(seed)
   run = stress.run(Student {}, Setup { threads: 3, cap, calls: 6, seed })
   for history in run.record.histories {
@@ -101,7 +101,7 @@ test "they also agree when two answers are swapped" (cap: SmallCap, seed: Int) {
 
 // Has std record and check the calls, in place of the grader's own recorder and judge. Returns
 // whether some call on thread 0 has no explanation.
-fn has_violation(module: any Subsystem, cap: Size, seed: Int) -> Bool {
+fn has_violation(module: any Subsystem, cap: Size, seed: stress.Seed) -> Bool {
   var rng = random.new(seed)
   scripts = workload.scripts(edit rng, threads: 3, length: 12)
   Memory.reset(3, cap)
@@ -146,7 +146,7 @@ fn RecordedCalls.add(edit self, take call: concurrency_check.Call<Request, Answe
 
 fn RecordedCalls.all(self) -> List<concurrency_check.Call<Request, Answer>> { @calls }
 
-test "std's checker finds an order for both correct modules" (cap: SmallCap, seed: Int) {
+test "std's checker finds an order for both correct modules" (cap: SmallCap, seed: stress.Seed) {
   expect not has_violation(Reference {}, cap, seed)
   expect not has_violation(Student {}, cap, seed)
 }

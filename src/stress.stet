@@ -11,9 +11,10 @@ import ./subsystem { Subsystem }
 import ./workload { Action }
 
 pub type Count = Size where it >= 1
+pub type Seed = Int where it >= 0
 
 // All that decides a run. Each thread makes `calls` calls, before the last ones that drain it.
-pub data Setup { threads: Count, cap: Size, calls: Count, seed: Int }
+pub data Setup { threads: Count, cap: Size, calls: Count, seed: Seed }
 
 // When a module counts as hung. Both are far beyond what any working call needs.
 pub data Patience {

@@ -4,14 +4,14 @@ import ./reference { Reference }
 
 type Few = Int where 1 <= it <= 12
 
-test "the reference module's histories are all explained" (threads: Few, cap: u8, seed: Int) {
+test "the reference module's histories are all explained" (threads: Few, cap: u8, seed: Seed) {
   result = run(Reference {}, Setup { threads, cap, calls: 15, seed })
   expect result.crash is none
   expect result.record.open.all(open => open is none)
   for history in result.record.histories { expect judge.find_unexplained(cap, history) is none }
 }
 
-test "a run ends with every thread drained" (threads: Few, seed: Int) {
+test "a run ends with every thread drained" (threads: Few, seed: Seed) {
   result = run(Reference {}, Setup { threads, cap: 100, calls: 10, seed })
   for history in result.record.histories {
     expect history.last_items(2).map(last => last.answer) == [:nothing, :pending(0)]

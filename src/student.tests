@@ -7,7 +7,7 @@ import ./verdict
 type Few = Int where 1 <= it <= 12
 type SmallCap = Int where 0 <= it <= 5
 
-test "the worked solution passes" (threads: Few, cap: SmallCap, seed: Int) {
+test "the worked solution passes" (threads: Few, cap: SmallCap, seed: stress.Seed) {
   run = stress.run(Student {}, Setup { threads, cap, calls: 20, seed })
   expect verdict.find_problem(cap, run) is none
 }

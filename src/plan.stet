@@ -1,0 +1,97 @@
+// Reads a plan: the thread counts, caps and seeds to try.
+import ./stress { Count, Setup }
+
+const default_calls = 50
+
+// How many seeds are tried if the plan names none.
+const fresh_seed_count = 100
+
+// The numbers from `low` to `high`, including both. They aren't listed, since they may be very
+// many.
+pub data Span { low: Int, high: Int } where 0 <= low <= high
+
+pub data Plan { threads: List<Span>, caps: List<Span>, seeds: List<Span>, calls: Count }
+
+table Key | least: Int | most: Int {
+  threads | 1          | Size.largest()
+  caps    | 0          | Size.largest()
+  seeds   | 0          | Int.max_value()
+  calls   | 1          | Size.largest()
+}
+
+pub data InvalidPlan { message: Text }
+
+// A plan without seeds gets a span of them that begins at `fresh_seed`.
+pub fn parse(text: Str, fresh_seed: u32) -> Plan {
+  var given = Map<Key, List<Span>>()
+  for index, line in text.lines() {
+    parse_line(line.cut('#').0, edit given) catch e {
+      fail InvalidPlan { message: "line {index + 1}: {e.message}" }
+    }
+  }
+
+  fresh = Span { low: fresh_seed, high: Int(fresh_seed) + fresh_seed_count - 1 }
+  Plan {
+    threads: given.get(:threads) else fail InvalidPlan { message: "it needs a threads line" },
+    caps: given.get(:caps) else fail InvalidPlan { message: "it needs a caps line" },
+    seeds: given.swap_remove(:seeds) else [fresh],
+    calls: if given.get(:calls) is some([only]) { only.low } else { default_calls },
+  }
+}
+
+fn parse_line(line: Str, edit given: Map<Key, List<Span>>) {
+  words = line.words().list()
+  name = words.first() else return
+  key = Key.from_name(name)
+    else fail InvalidPlan { message: "expected threads, caps, seeds or calls, but got \"{name}\"" }
+  if given.has(key) {
+    fail InvalidPlan { message: "there's already a {name} line" }
+  }
+
+  spans = words[1..].map(word => parse_span(key, word))
+  if spans.is_empty() { fail InvalidPlan { message: "{name} needs a number" } }
+  if key is :calls and (spans.size > 1 or spans[0].low != spans[0].high) {
+    fail InvalidPlan { message: "calls takes just one number" }
+  }
+
+  given[key] = spans
+}
+
+fn parse_span(key: Key, word: Str) -> Span {
+  (first, last) = word.cut('-')
+  low = parse_number(key, word, first)
+  high = parse_number(key, word, last else first)
+  if low > high {
+    fail InvalidPlan { message: "the range {word} runs backward" }
+  }
+
+  Span { low, high }
+}
+
+fn parse_number(key: Key, word: Str, digits: Str) -> Int {
+  if digits.is_empty() or not digits.bytes.all(byte => byte.is_digit()) {
+    fail InvalidPlan { message: "expected a number or a range such as 1-8, but got \"{word}\"" }
+  }
+
+  if digits.to_int() is some(number) and key.least <= number <= key.most { return number }
+  fail InvalidPlan { message: "{key.name} must be from {key.least} to {key.most}, not {digits}" }
+}
+
+// Passes on every combination in the order written, with seeds changing fastest and threads
+// slowest.
+pub fn Plan.each_setup<E>(self, visit: fn(Setup) fails E) {
+  each_number(@threads, threads => each_number(@caps, cap => each_number(@seeds, seed => {
+    visit(Setup { threads, cap, calls: @calls, seed })
+  })))
+}
+
+fn each_number<E>(spans: [Span], visit: fn(Int) fails E) {
+  for span in spans {
+    for number in span.low..=span.high { visit(number) }
+  }
+}
+
+// Returns a plan that has only this run.
+pub fn text_for(setup: Setup) -> Text {
+  "threads {setup.threads}\ncaps {setup.cap}\ncalls {setup.calls}\nseeds {setup.seed}\n"
+}

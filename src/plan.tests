@@ -1,0 +1,51 @@
+fn setups(text: Str) -> List<Setup> {
+  var all = List<Setup>()
+  parse(text, fresh_seed: 500).each_setup(setup => all.push(setup))
+  all
+}
+
+fn refusal(text: Str) -> Text {
+  _ = parse(text, fresh_seed: 0) catch e { return e.message }
+  "accepted"
+}
+
+test "a plan is every combination, in the order written" {
+  all = setups("# a comment\r\n\nseeds 7-8\n  threads\t4 2  # two counts\ncaps 0 3\n")
+  expect all.map(setup => (setup.threads, setup.cap, setup.seed))
+    == [(4, 0, 7), (4, 0, 8), (4, 3, 7), (4, 3, 8), (2, 0, 7), (2, 0, 8), (2, 3, 7), (2, 3, 8)]
+  expect all.all(setup => setup.calls == 50)
+}
+
+test "a plan without seeds gets 100 fresh ones" {
+  expect setups("threads 2\ncaps 1").map(setup => setup.seed) == List.filled_by(100, n => 500 + n)
+}
+
+test "a range may end at the largest seed" {
+  expect setups("threads 1\ncaps 0\nseeds 9223372036854775806-9223372036854775807").size == 2
+}
+
+test "the plan that's printed for a run gives just that run" (setup: Setup) {
+  expect setups(text_for(setup)) == [setup]
+}
+
+expect refusal("") == "it needs a threads line"
+expect refusal("threads 2") == "it needs a caps line"
+expect refusal("\ncap 2") == `line 2: expected threads, caps, seeds or calls, but got "cap"`
+expect refusal("caps 1\ncaps 2") == "line 2: there's already a caps line"
+expect refusal("seeds # none") == "line 1: seeds needs a number"
+expect refusal("calls 1 2") == "line 1: calls takes just one number"
+expect refusal("calls 1-2") == "line 1: calls takes just one number"
+expect refusal("seeds 9-3") == "line 1: the range 9-3 runs backward"
+expect refusal("caps -1") == `line 1: expected a number or a range such as 1-8, but got "-1"`
+expect refusal("caps 1-2-3") == `line 1: expected a number or a range such as 1-8, but got "1-2-3"`
+expect refusal("threads 0-4").starts_with("line 1: threads must be from 1 to ")
+
+expect refusal("seeds 9223372036854775808")
+  == "line 1: seeds must be from 0 to 9223372036854775807, not 9223372036854775808"
+
+test "a damaged plan is read or refused, and never panics" (position: u8, new_byte: u8?) {
+  var bytes = copy "threads 1-2 4 # x\ncaps 0\ncalls 9\nseeds 10-20\n".bytes
+  index = Int(position) % bytes.size
+  if new_byte is some(byte) { bytes[index] = byte } else { bytes.truncate(index) }
+  _ = refusal(bytes.utf8_lossy())
+}
