@@ -1,0 +1,135 @@
+// Tells a student what went wrong in a run, and how to repeat it.
+import unicode
+import ./calls { Answer, Call, Request }
+import ./history { OpenCall, Overflow, Record }
+import ./judge { Objection, Unexplained }
+import ./plan
+import ./scheduler { Fault }
+import ./signals { Mask, Posting, Thread }
+import ./stress { Crash, Setup }
+import ./verdict { Problem }
+
+pub fn failure(setup: Setup, record: Record, problem: Problem) -> Text {
+  details = match problem {
+    :unexplained(receiver, found) =>
+      describe_unexplained(receiver, record.histories[receiver], found)
+    :overflow(overflow) => describe_overflow(record, overflow)
+    :crash(crash) => describe_crash(record, crash)
+  }
+
+  "FAILED: {details}\nThis plan repeats the run:\n{plan.text_for(setup)}"
+}
+
+fn describe_unexplained(receiver: Thread, history: [Call], found: Unexplained) -> Text {
+  (blamed, inbox) = (history[found.position], found.inbox)
+  """
+    no sequential order explains these calls on thread {receiver}'s signals.
+
+    {table_of(history, blamed)}
+    No order gets past the call that's marked with >. One order reaches it with
+    {mask_text(inbox.pending)} pending, {mask_text(inbox.blocked)} blocked and {inbox.queue_size()} of {inbox.cap} queued,
+    and then {objection_text(found.objection)}.
+
+    """
+}
+
+fn describe_overflow(record: Record, overflow: Overflow) -> Text {
+  history = record.histories[overflow.call.receiver]
+  blamed = history.first_where(call => call.began == overflow.call.began)
+    else panic("every call ends unless the run crashed")
+  """
+    thread {overflow.queue}'s queue went over its cap, during the call that's marked with >.
+
+    {table_of(history, blamed)}
+    """
+}
+
+fn describe_crash(record: Record, crash: Crash) -> Text {
+  var text = match crash.cause {
+    :fault(fault) => fault_text(fault, crash.thread)
+    :busy_loop => "thread {crash.thread} kept computing without a call to the kernel"
+    :panic(stop) => {
+      reason = if stop.message.is_empty() { stop.kind } else { stop.message }
+      "thread {crash.thread} panicked at {stop.file}:{stop.line}: {reason}"
+    }
+  }
+
+  text.add(".\n\nThese calls hadn't returned:\n")
+  for open in record.open.filter_map(call => call).sorted_by(call => call.began) {
+    text.add("  {open_call_text(open)}\n")
+  }
+
+  text
+}
+
+table fault_text(fault: Fault, thread: Thread) -> Text {
+  :deadlock                | _ => "the threads are deadlocked"
+  :livelock                | _ => "the threads keep taking steps, but no call returns"
+  :no_such_thread(other)   | _ => "thread {thread} named thread {other}, which doesn't exist"
+  :no_such_slot(slot)      | _ => "thread {thread} dequeued from slot {slot}, which has no posting"
+  :not_holding_lock(other) | _ => "thread {thread} released thread {other}'s lock without holding it"
+  :kept_lock(other)        | _ => "thread {thread} returned while holding thread {other}'s lock"
+}
+
+fn open_call_text(call: OpenCall) -> Text {
+  target = if call.request.is_posting() { ", to thread {call.receiver}" } else { "" }
+  "thread {call.caller}, since {call.began}: {request_text(call.request)}{target}"
+}
+
+// Lists the calls that began before the blamed one ended, since no later one can bear on it.
+fn table_of(history: [Call], blamed: Call) -> Text {
+  var rows: List<List<Text>> = [["", "began", "ended", "thread", "call", "answer"]]
+  for call in history.filter(call => call.began < blamed.ended).sorted_by(call => call.began) {
+    rows.push([
+      if call == blamed { ">" } else { "" },
+      "{call.began}",
+      "{call.ended}",
+      "{call.caller}",
+      request_text(call.request),
+      answer_text(call.answer),
+    ])
+  }
+
+  unicode.format_table(rows, alignments: [])
+}
+
+table request_text(request: Request) -> Text {
+  :post(signal)         => "post {signal}"
+  :post_queued(posting) => "post {posting.signal} with payload {posting.payload}"
+  :block(mask)          => "block {mask_text(mask)}"
+  :unblock(mask)        => "unblock {mask_text(mask)}"
+  :deliver              => "deliver"
+  :read_pending         => "read pending"
+}
+
+table answer_text(answer: Answer) -> Text {
+  :done                         => "done"
+  :accepted                     => "accepted"
+  :full                         => "full"
+  :delivered(:ordinary(signal)) => "{signal}"
+  :delivered(:queued(posting))  => posting_text(posting)
+  :nothing                      => "nothing"
+  :pending(mask)                => mask_text(mask)
+}
+
+table objection_text(objection: Objection) -> Text {
+  :expected(answer)          => "the answer should be: {answer_text(answer)}"
+  :expected_signal(signal)   => "it should deliver signal {signal}"
+  :expected_posting(posting) => "it should deliver the sender's oldest: {posting_text(posting)}"
+  :not_posted                => "the queue has no posting of that signal from that sender"
+}
+
+fn posting_text(posting: Posting) -> Text {
+  "{posting.signal} with payload {posting.payload} from thread {posting.sender}"
+}
+
+// Shows bit 0 too, in case a module sets it.
+fn mask_text(mask: Mask) -> Text {
+  if mask == signals.every_signal { return "\{1-63}" }
+  var numbers = List<Text>()
+  for number in 0..64 {
+    if ((mask >> number) & 1) == 1 { numbers.push("{number}") }
+  }
+
+  "\{{numbers.join(" ")}}"
+}

@@ -1,0 +1,69 @@
+import sim
+import ./misuse { Misuse, run_with }
+import ./signals { bit }
+import ./stress { Run }
+
+const setup = Setup { threads: 1, cap: 0, calls: 1, seed: 3 }
+
+fn report_on(run: Run) -> Text {
+  failure(setup, run.record, verdict.find_problem(setup.cap, run) else panic("the run passed"))
+}
+
+test "a report shows the calls up to the blamed one, with those that overlap it" {
+  history: List<Call> = [
+    Call { caller: 1, request: :post(9), answer: :done, began: 2, ended: 3 },
+    Call { caller: 2, request: :post(5), answer: :done, began: 1, ended: 4 },
+    Call { caller: 0, request: :deliver, answer: :delivered(:ordinary(9)), began: 5, ended: 7 },
+    Call { caller: 1, request: :post(2), answer: :done, began: 6, ended: 8 },
+    Call { caller: 0, request: :block(bit(5)), answer: :done, began: 9, ended: 10 },
+  ]
+  expect report_on(Run { record: Record { histories: [history], open: [] }, crash: none }) == """
+    FAILED: no sequential order explains these calls on thread 0's signals.
+
+       began  ended  thread  call     answer
+       1      4      2       post 5   done
+       2      3      1       post 9   done
+    >  5      7      0       deliver  9
+       6      8      1       post 2   done
+
+    No order gets past the call that's marked with >. One order reaches it with
+    \{5 9} pending, \{} blocked and 0 of 0 queued,
+    and then it should deliver signal 5.
+
+    This plan repeats the run:
+    threads 1
+    caps 0
+    calls 1
+    seeds 3
+
+    """
+}
+
+table headline(misuse: Misuse) -> Str {
+  :panics                => "thread 0 panicked at "
+  :computes_forever      => "thread 0 kept computing without a call to the kernel.\n"
+  :spins                 => "the threads keep taking steps, but no call returns.\n"
+  :locks_twice           => "the threads are deadlocked.\n"
+  :keeps_lock            => "thread 0 returned while holding thread 0's lock.\n"
+  :unlocks_free_lock     => "thread 0 released thread 0's lock without holding it.\n"
+  :hides_its_halt        => "thread 0 released thread 0's lock without holding it.\n"
+  :reads_missing_thread  => "thread 0 named thread 99, which doesn't exist.\n"
+  :dequeues_missing_slot => "thread 0 dequeued from slot -1, which has no posting.\n"
+  :overfills_briefly     => "thread 0's queue went over its cap, during the call that's marked"
+  :delivers_forever      => "no sequential order explains these calls on thread 0's signals.\n"
+}
+
+test "each kind of misuse is named, along with the call that it was in" {
+  sim.allow_panics(1)
+  misuse = each(Misuse.all)
+  text = report_on(run_with(misuse, setup))
+  expect text.starts_with("FAILED: {headline(misuse)}")
+  expect text.lines().any(line => {
+    line.contains("deliver") and (line.starts_with(">") or line.starts_with("  thread 0, since"))
+  })
+
+  expect text.ends_with("\n\nThis plan repeats the run:\n{plan.text_for(setup)}")
+}
+
+expect mask_text(1 | bit(63)) == "\{0 63}"
+expect mask_text(signals.every_signal) == "\{1-63}"
