@@ -39,14 +39,19 @@ pub fn find_unexplained(cap: Size, history: [Call]) -> Unexplained? {
     if prefix.next == history.size { return none }
 
     var longer = List<Prefix>()
-    for position in open[prefix.next] {
-      if prefix.has(position) { continue }
+    for position in prefix.candidates(history, open[prefix.next]) {
       extended = prefix.extend(history, due, position) catch objection {
         if position == prefix.next and position > (furthest?.position else -1) {
           furthest = Unexplained { position, inbox: prefix.inbox, objection }
         }
 
         continue
+      }
+
+      // A call that changes nothing loses nothing by coming as early as it fits.
+      if history[position].answer is :full | :nothing | :pending(_) {
+        longer = [extended]
+        break
       }
 
       longer.push(extended)
@@ -78,6 +83,19 @@ fn open_calls(history: [Call]) -> List<List<Int>> {
   }
 
   open
+}
+
+// Returns the calls in `open` that are worth trying next.
+fn Prefix.candidates(self, history: [Call], open: [Int]) -> List<Int> {
+  left = open.filter(position => not @has(position))
+
+  // Postings that succeeded can swap places with each other, so if they're all that's under way,
+  // the one that ends first may as well come first.
+  have_all_posted = left.all(position => {
+    history[position].request.is_posting() and history[position].answer is not :full
+  })
+
+  if have_all_posted { [@next] } else { left }
 }
 
 // Puts the call at `position` next, or fails if the rules would then give another answer.

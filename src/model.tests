@@ -99,6 +99,15 @@ test "they also agree when two answers are swapped" (cap: SmallCap, seed: stress
   }
 }
 
+// The judge skips orders that can't help, which matters most when many calls overlap.
+test "they also agree on crowded histories, whether or not the cap is the right one" {
+  (cap, judged_cap) = each((1, 1), (2, 2), (1, 2), (2, 1), (3, 2))
+  for seed in 0..60 {
+    run = stress.run(Student {}, Setup { threads: 5, cap, calls: 2, seed })
+    for history in run.record.histories { expect_agreement(judged_cap, history) }
+  }
+}
+
 // Has std record and check the calls, in place of the grader's own recorder and judge. Returns
 // whether some call on thread 0 has no explanation.
 fn has_violation(module: any Subsystem, cap: Size, seed: stress.Seed) -> Bool {
