@@ -7,8 +7,11 @@ import io
 import system
 import ./flawed { Flaw, Flawed }
 import ./grade { Grade, grade }
+import ./history { History }
+import ./memory { Memory }
 import ./plan { InvalidPlan, Plan }
 import ./reference { Reference }
+import ./scheduler { Turns }
 import ./student { Student }
 
 // Stresses the student's signal module, and prints the first history that no sequential order
@@ -27,7 +30,9 @@ fn read_plan(file: cli.FileOrDash) -> Plan {
   plan.parse(text, fresh_seed: u32(Random.below(1 << 32)))
 }
 
-fn grade_chosen(options: Options, to_run: Plan) -> Grade {
+// The `uses` list binds the student's module too, so it can't print, exit, or keep state of its own
+// where the scheduler can't preempt it.
+fn grade_chosen(options: Options, to_run: Plan) -> Grade uses tasks, History, Memory, Turns {
   if options.flaw is some(flaw) { return grade(Flawed { flaw }, to_run) }
   if options.reference { grade(Reference {}, to_run) } else { grade(Student {}, to_run) }
 }
