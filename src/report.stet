@@ -25,7 +25,7 @@ fn describe_unexplained(receiver: Thread, history: [Call], found: Unexplained) -
   """
     no sequential order explains these calls on thread {receiver}'s signals.
 
-    {table_of(history, blamed)}
+    {table_up_to(history, blamed)}
     No order gets past the call that's marked with >. One order reaches it with
     {mask_text(inbox.pending)} pending, {mask_text(inbox.blocked)} blocked and {inbox.queue_size()} of {inbox.cap} queued,
     and then {objection_text(found.objection)}.
@@ -40,7 +40,7 @@ fn describe_overflow(record: Record, overflow: Overflow) -> Text {
   """
     thread {overflow.queue}'s queue went over its cap, during the call that's marked with >.
 
-    {table_of(history, blamed)}
+    {table_up_to(history, blamed)}
     """
 }
 
@@ -54,9 +54,17 @@ fn describe_crash(record: Record, crash: Crash) -> Text {
     }
   }
 
+  open = record.open.filter_map(call => call).sorted_by(call => call.began)
   text.add(".\n\nThese calls hadn't returned:\n")
-  for open in record.open.filter_map(call => call).sorted_by(call => call.began) {
-    text.add("  {open_call_text(open)}\n")
+  for call in open { text.add("  {open_call_text(call)}\n") }
+
+  // A deadlock may only show as some other thread ends, and that thread isn't in a call.
+  suspect = record.open[crash.thread] else open.first() else return text
+  history = record.histories[suspect.receiver]
+  if not history.is_empty() {
+    text.add(
+      "\nThese calls on thread {suspect.receiver}'s signals had returned:\n{table_of(history)}"
+    )
   }
 
   text
@@ -77,11 +85,15 @@ fn open_call_text(call: OpenCall) -> Text {
 }
 
 // Lists the calls that began before the blamed one ended, since no later one can bear on it.
-fn table_of(history: [Call], blamed: Call) -> Text {
+fn table_up_to(history: [Call], blamed: Call) -> Text {
+  table_of(history.filter(call => call.began < blamed.ended), marked: blamed)
+}
+
+fn table_of(history: [Call], marked: Call? = none) -> Text {
   var rows: List<List<Text>> = [["", "began", "ended", "thread", "call", "answer"]]
-  for call in history.filter(call => call.began < blamed.ended).sorted_by(call => call.began) {
+  for call in history.sorted_by(call => call.began) {
     rows.push([
-      if call == blamed { ">" } else { "" },
+      if marked == call { ">" } else { "" },
       "{call.began}",
       "{call.ended}",
       "{call.caller}",

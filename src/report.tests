@@ -39,6 +39,30 @@ test "a report shows the calls up to the blamed one, with those that overlap it"
     """
 }
 
+test "a crash's report shows the calls under way, and those that led up to it" {
+  posted = Call { caller: 0, request: :post(9), answer: :done, began: 1, ended: 2 }
+  open: List<OpenCall?> = [
+    OpenCall { caller: 0, receiver: 1, request: :post(5), began: 4 },
+    OpenCall { caller: 1, receiver: 1, request: :deliver, began: 3 },
+    none,
+  ]
+  crash = Crash { thread: each(0, 2), cause: :fault(:deadlock) }
+  expect report_on(Run { record: Record { histories: [[], [posted], []], open }, crash })
+    .starts_with("""
+      FAILED: the threads are deadlocked.
+
+      These calls hadn't returned:
+        thread 1, since 3: deliver
+        thread 0, since 4: post 5, to thread 1
+
+      These calls on thread 1's signals had returned:
+        began  ended  thread  call    answer
+        1      2      0       post 9  done
+
+      This plan repeats the run:
+      """)
+}
+
 table headline(misuse: Misuse) -> Str {
   :panics                => "thread 0 panicked at "
   :computes_forever      => "thread 0 kept computing without a call to the kernel.\n"
