@@ -2,6 +2,8 @@
 //
 // An Inbox counts queued postings and doesn't list them, so that the search can keep very many
 // Inboxes whatever the cap is. Which posting a delivery has to carry is in sender_order.
+must not panic
+
 import ./signals { Mask, Ordinary, Queued, Signal, bit, has }
 
 pub type Inbox {

@@ -1,0 +1,17 @@
+#!/bin/sh
+# Runs the built program, $PROGRAM, on plans far larger than a course needs.
+set -e
+
+printf 'threads 10000\ncaps 8\ncalls 20\nseeds 1\n' | "$PROGRAM" - > out
+grep -q '^PASSED: 1 run' out
+
+# One thread never has to switch, and a long run of it mustn't be taken for an endless loop.
+printf 'threads 1\ncaps 1000000\ncalls 200000\nseeds 2-3\n' | "$PROGRAM" - > out
+grep -q '^PASSED: 2 runs' out
+
+# This flaw shows only once 4,999 postings are waiting, so the judge has to rule out every order of
+# a history of some 10,000 crowded calls.
+code=0
+printf 'threads 1000\ncaps 5000\nseeds 1-4\n' | "$PROGRAM" - --flaw wasted-slot > out || code=$?
+test "$code" = 1
+grep -q '4999 of 5000 queued' out
