@@ -31,3 +31,11 @@
 - A queued signal's bit is in the pending mask while the queue holds a posting of it.
 - Every signal can be blocked, and a blocked signal can still be posted. A thread starts with none
   pending and none blocked, and may post to itself.
+- A module counts as hung once it uses 2 s of CPU time between two kernel calls, or once the run
+  takes 100,000 steps for each thread without any call returning.
+- Of a run's problems, a crash or a hang is reported first, then the unexplained history that went
+  wrong earliest, and then a queue that went over its cap.
+- A printed history is one receiver's. Its times are ticks of a clock that all receivers share, so
+  they have gaps.
+- A panic or an endless loop also prints its call stack on standard error.
+- A payload is one byte.
