@@ -17,8 +17,9 @@ To try a plan on the course's own module, or on one with a known flaw (`--help` 
     tmp/main course.plan --flaw early-cap-check
 
 It exits with 0 if the module passed, 1 if it failed, 2 for a wrong plan or command line, and 3 if
-it couldn't finish or print. A pass is one line, which counts the postings that were refused: if
-none were, the plan never reached its caps. A failure looks like this:
+it couldn't finish or print (102 if it ran out of memory). A pass is one line, which counts the
+postings that were refused: if none were, the plan never reached its caps. A failure looks like
+this:
 
     $ printf 'threads 2\ncaps 1\ncalls 2\nseeds 1-5000\n' | tmp/main - --flaw early-cap-check
     FAILED: no sequential order explains these calls on thread 1's signals.

@@ -9,6 +9,7 @@ pub type Misuse =
   | panics
   | computes_forever
   | spins
+  | spins_past_its_halt
   | locks_twice
   | keeps_lock
   | unlocks_free_lock
@@ -42,6 +43,9 @@ pub Misbehaving is Subsystem {
         while odd != 0 { odd = odd *% 3 +% 2 }
       }
       :spins => loop { _ = kernel.pending(thread) }
+      :spins_past_its_halt => loop {
+        _ = kernel.pending(thread) catch _ {}
+      }
       :locks_twice => for _ in 0..2 { kernel.lock(thread) }
       :keeps_lock => kernel.lock(thread)
       :unlocks_free_lock => kernel.unlock(thread)

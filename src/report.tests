@@ -67,6 +67,7 @@ table headline(misuse: Misuse) -> Str {
   :panics                => "thread 0 panicked at "
   :computes_forever      => "thread 0 kept computing without a call to the kernel.\n"
   :spins                 => "the threads keep taking steps, but no call returns.\n"
+  :spins_past_its_halt   => "the threads keep taking steps, but no call returns.\n"
   :locks_twice           => "the threads are deadlocked.\n"
   :keeps_lock            => "thread 0 returned while holding thread 0's lock.\n"
   :unlocks_free_lock     => "thread 0 released thread 0's lock without holding it.\n"

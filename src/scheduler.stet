@@ -88,8 +88,10 @@ pub fn run_threads(count: Size, work: concurrent fn(Thread) fails Halted) {
 
 // Gives the other threads a chance to run.
 pub fn preempt() {
-  // A limit on CPU time has to be able to tell a long turn from a loop that takes no steps.
-  if not tasks.yield_now() { fail Halted {} }
+  // A limit on CPU time has to be able to tell a long turn from a loop that takes no steps. A
+  // halted run doesn't yield, so that the limit also stops a module that catches the halt and
+  // loops.
+  if Turns.fault() is not none or not tasks.yield_now() { fail Halted {} }
   thread = Turns.running()
   Turns.step()
   wait_for_turn(thread)

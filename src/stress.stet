@@ -53,7 +53,7 @@ fn contain(patience: Patience, work: concurrent fn() fails Halted) -> Cause? {
       Halted(_) => :fault(Turns.fault() else fail Interrupted { reason: :canceled })
       tasks.StopReport(report) => match report.reason {
         :panic => :panic(runtime.last_stop() else panic("the run was just stopped"))
-        :cpu => :busy_loop
+        :cpu => if Turns.fault() is some(fault) { :fault(fault) } else { :busy_loop }
         :memory | :canceled | :shutdown => fail Interrupted { reason: report.reason }
       }
     }
