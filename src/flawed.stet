@@ -10,6 +10,7 @@ pub type Flaw =
   | early_cap_check   // looks for room before it takes the lock
   | wasted_slot       // refuses a posting while one slot is free
   | refusal_sets_bit  // marks a refused posting as pending
+  | merges_equal      // accepts a posting that equals a waiting one, but doesn't keep it
   | clears_bit_early  // clears a queued signal's bit while more of it is waiting
   | highest_first     // delivers the highest-numbered signal
   | newest_first      // delivers the latest posting of a queued signal
@@ -29,7 +30,8 @@ pub Flawed is Subsystem {
     had_room = @flaw is :early_cap_check and @has_room(receiver)
     kernel.lock(receiver)
     is_accepted = had_room or @has_room(receiver)
-    if is_accepted { kernel.enqueue(receiver, posting) }
+    is_merged = @flaw is :merges_equal and kernel.queue(receiver).has(posting)
+    if is_accepted and not is_merged { kernel.enqueue(receiver, posting) }
     if is_accepted or @flaw is :refusal_sets_bit { set_bit(receiver, posting.signal) }
     kernel.unlock(receiver)
     is_accepted

@@ -101,3 +101,10 @@ test "a posting arrives once, even while another sender's is waiting" {
     gets_queued(7, 8, twice),
   ]) == (3, :not_posted)
 }
+
+test "equal postings don't merge" {
+  same = from(1, 40, 0)
+  one_taken: List<Call> = [queues(1, 2, same), queues(3, 4, same), gets_queued(5, 6, same)]
+  expect blame(2, one_taken + [gets_queued(7, 8, same)]) is none
+  expect blame(2, one_taken + [own(7, 8, :deliver, :nothing)]) == (3, :expected_signal(40))
+}

@@ -23,6 +23,8 @@ data Style {
   ordinary: List<Ordinary>,
   queued: List<Queued>,
   kinds: List<Kind>,
+  // Whether a sender mostly repeats its last payload, so that a queue holds equal postings.
+  repeats_payloads: Bool,
 }
 
 // Returns a script of `length` actions for each thread.
@@ -40,6 +42,7 @@ fn Style.new(edit rng: Rng, threads: Size) -> Style {
     ordinary: List.filled_by(rng.between(1, 3), _ => number_between(edit rng, 1, 31)),
     queued: List.filled_by(rng.between(1, 3), _ => number_between(edit rng, 32, 63)),
     kinds: Kind.all.flat_map(kind => List.filled(rng.between(1, kind.most_weight), kind)),
+    repeats_payloads: rng.below(4) == 0,
   }
 }
 
@@ -57,7 +60,7 @@ fn pick<T: Copy>(edit rng: Rng, items: [T]) -> T { items[rng.below(items.size)] 
 fn Style.script(self, edit rng: Rng, thread: Thread, length: Size) -> List<Action> {
   var script = List<Action>()
 
-  // Payloads count up and wrap, so that a sender's postings can be told apart.
+  // Payloads count up and wrap, so that a sender's postings can usually be told apart.
   var payload = u8(rng.below(256))
   for _ in 0..length {
     // An unblock is often followed by a delivery, to see that the lowest signal comes first.
@@ -67,7 +70,7 @@ fn Style.script(self, edit rng: Rng, thread: Thread, length: Size) -> List<Actio
     request: Request = match kind {
       :post => :post(pick(edit rng, @ordinary))
       :post_queued => {
-        payload +%= 1
+        if not @repeats_payloads or rng.below(8) == 0 { payload +%= 1 }
         :post_queued(Posting { signal: pick(edit rng, @queued), sender: thread, payload })
       }
       :deliver => :deliver

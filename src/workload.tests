@@ -33,3 +33,14 @@ test "a few hundred runs post every signal, and to every thread" {
   expect posted == signals.every_signal
   expect receivers.size == 4
 }
+
+test "some senders post the same signal and payload to one receiver many times over" {
+  var most = 0
+  for seed in 0..100 {
+    var rng = random.new(seed)
+    queued = scripts(edit rng, 1, 50)[0].filter(action => action.request is :post_queued(_))
+    for action in queued { most = max(most, queued.count(other => other == action)) }
+  }
+
+  expect most >= 8
+}
