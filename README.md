@@ -22,22 +22,22 @@ postings that were refused: if none were, the plan never reached its caps. A fai
 this:
 
     $ printf 'threads 2\ncaps 1\ncalls 2\nseeds 1-5000\n' | tmp/main - --flaw early-cap-check
-    FAILED: no sequential order explains these calls on thread 1's signals.
+    FAILED: no sequential order explains these calls on thread 0's signals.
 
        began  ended  thread  call                      answer
-    >  1      5      0       post 52 with payload 114  accepted
-       2      3      1       post 63 with payload 99   accepted
-       4      7      1       post 16                   done
+    >  1      5      0       post 32 with payload 104  accepted
+       2      3      1       post 32 with payload 23   accepted
+       4      8      1       post 32 with payload 24   full
 
     No order gets past the call that's marked with >. One order reaches it with
-    {63} pending, {} blocked and 1 of 1 queued,
+    {32} pending, {} blocked and 1 of 1 queued,
     and then the answer should be: full.
 
     This plan repeats the run:
     threads 2
     caps 1
     calls 2
-    seeds 15
+    seeds 22
 
 A module also fails if it panics, deadlocks, hangs, misuses a lock, or takes a queue over its cap
 even for a moment.

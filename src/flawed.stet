@@ -10,6 +10,7 @@ pub type Flaw =
   | early_cap_check   // looks for room before it takes the lock
   | wasted_slot       // refuses a posting while one slot is free
   | refusal_sets_bit  // marks a refused posting as pending
+  | drops_fifth       // drops an ordinary posting while four others are pending
   | merges_equal      // accepts a posting that equals a waiting one, but doesn't keep it
   | clears_bit_early  // clears a queued signal's bit while more of it is waiting
   | highest_first     // delivers the highest-numbered signal
@@ -22,7 +23,8 @@ pub Flawed is Subsystem {
   fn post(self, receiver: Thread, signal: Ordinary) {
     if @flaw is :unlocked_post { return set_bit(receiver, signal) }
     kernel.lock(receiver)
-    set_bit(receiver, signal)
+    is_dropped = @flaw is :drops_fifth and ordinary_pending(receiver) >= 4
+    if not is_dropped { set_bit(receiver, signal) }
     kernel.unlock(receiver)
   }
 
@@ -55,6 +57,8 @@ pub Flawed is Subsystem {
 fn set_bit(thread: Thread, signal: Signal) {
   kernel.set_pending(thread, kernel.pending(thread) | bit(signal))
 }
+
+fn ordinary_pending(thread: Thread) -> Int { u32.wrap(kernel.pending(thread)).count_ones() }
 
 fn Flawed.has_room(self, receiver: Thread) -> Bool {
   spare = if @flaw is :wasted_slot { 1 } else { 0 }

@@ -1,6 +1,7 @@
 import sim
 import ./judge
 import ./reference { Reference }
+import ./signals { Mask }
 
 type Few = Int where 1 <= it <= 12
 
@@ -48,4 +49,17 @@ test "calls on one receiver overlap, up to the limit" {
   }
 
   expect most == scheduler.max_overlap
+}
+
+// Returns whether some thread finds all these signals pending, in a run of many threads.
+fn sees_pending(wanted: Mask, seed: Seed) -> Bool {
+  result = run(Reference {}, Setup { threads: 64, cap: 1000, calls: 50, seed })
+  result.record.histories.any(history => {
+    history.any(one => one.answer is :pending(mask) and (mask & wanted) == wanted)
+  })
+}
+
+test "some runs have every ordinary signal pending at once, and some every queued one" {
+  expect any seed in 0..100 { sees_pending(0xffff_fffe, seed) }
+  expect any seed in 0..100 { sees_pending(0xffff_ffff_0000_0000, seed) }
 }

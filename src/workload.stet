@@ -1,6 +1,6 @@
 // Makes up the calls that each thread makes in one run.
 //
-// Races need threads to meet, so a run posts only a few signals, and usually to few receivers.
+// Races need threads to meet, so a run usually posts only a few signals, and to few receivers.
 // Which ones, and how often each kind of call comes, differ from run to run.
 import random { Rng }
 import ./calls { Request }
@@ -39,11 +39,22 @@ fn Style.new(edit rng: Rng, threads: Size) -> Style {
   receiver_count = if rng.below(4) == 0 { rng.between(1, threads) } else { rng.between(1, 2) }
   Style {
     receivers: rng.sample(List.filled_by(threads, thread => thread), receiver_count),
-    ordinary: List.filled_by(rng.between(1, 3), _ => number_between(edit rng, 1, 31)),
-    queued: List.filled_by(rng.between(1, 3), _ => number_between(edit rng, 32, 63)),
+    ordinary: some_signals(edit rng, 1, 31).map(number => Ordinary(number)),
+    queued: some_signals(edit rng, 32, 63).map(number => Queued(number)),
     kinds: Kind.all.flat_map(kind => List.filled(rng.between(1, kind.most_weight), kind)),
     repeats_payloads: rng.below(4) == 0,
   }
+}
+
+// Usually picks up to three numbers from `low` to `high`. But some mistakes only show once many
+// different signals are pending, so at times it picks any number of them, or all.
+fn some_signals(edit rng: Rng, low: Signal, high: Signal) -> List<Int> {
+  if rng.below(5) != 0 {
+    return List.filled_by(rng.between(1, 3), _ => number_between(edit rng, low, high))
+  }
+
+  all = List.filled_by(high - low + 1, index => low + index)
+  rng.sample(all, if rng.below(2) == 0 { all.size } else { rng.between(1, all.size) })
 }
 
 // Favors the two ends, where a module's shifts and comparisons are likeliest to be wrong.
