@@ -24,7 +24,7 @@
    which it posted them.
 6. The same thread count, cap, number of calls and seed give the same history, so a student can
    repeat a failure.
-7. A module that crashes or hangs gets a report. It doesn't take the grader with it.
+7. A module that crashes, hangs or eats memory gets a report. It doesn't take the grader with it.
 
 ## Other rules
 - The cap counts a receiver's queued postings of all numbers together, and no ordinary signal.
@@ -33,9 +33,12 @@
   pending and none blocked, and may post to itself.
 - A module counts as hung once it uses 2 s of CPU time between two kernel calls, or once the run
   takes 100,000 steps for each thread without any call returning.
+- A module fails if it holds more than 64 MB, plus 32 KB for each thread and 1 KB for each call in
+  the run. If the grader itself hasn't room for three times that, it can't tell whose fault a lack
+  of memory is, and gives no grade.
 - Of a run's problems, a crash or a hang is reported first, then the unexplained history that went
   wrong earliest, and then a queue that went over its cap.
 - A printed history is one receiver's. Its times are ticks of a clock that all receivers share, so
   they have gaps.
-- A panic or an endless loop also prints its call stack on standard error.
+- A panic, an endless loop or a lack of memory also prints its call stack on standard error.
 - A payload is one byte.

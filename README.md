@@ -39,8 +39,8 @@ this:
     calls 2
     seeds 22
 
-A module also fails if it panics, deadlocks, hangs, misuses a lock, or takes a queue over its cap
-even for a moment.
+A module also fails if it panics, deadlocks, hangs, eats memory, misuses a lock, or takes a queue
+over its cap even for a moment.
 
 ## Plans
 

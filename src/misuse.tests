@@ -8,6 +8,8 @@ import ./subsystem { Subsystem }
 pub type Misuse =
   | panics
   | computes_forever
+  | allocates_forever
+  | allocates_at_once
   | spins
   | spins_past_its_halt
   | locks_twice
@@ -42,6 +44,11 @@ pub Misbehaving is Subsystem {
         var odd: u64 = 1
         while odd != 0 { odd = odd *% 3 +% 2 }
       }
+      :allocates_forever => {
+        var hoard = List<List<Mask>>()
+        loop { hoard.push(List.filled(10_000, Mask(hoard.size))) }
+      }
+      :allocates_at_once => kernel.set_blocked(thread, List.filled(1 << 19, Mask(0))[thread])
       :spins => loop { _ = kernel.pending(thread) }
       :spins_past_its_halt => loop {
         _ = kernel.pending(thread) catch _ {}
@@ -67,5 +74,5 @@ pub Misbehaving is Subsystem {
 }
 
 pub fn run_with(misuse: Misuse, setup: Setup) -> Run {
-  stress.run(Misbehaving { misuse }, setup, Patience { steps: 100, cpu: 200ms })
+  stress.run(Misbehaving { misuse }, setup, Patience { steps: 100, cpu: 200ms, memory: 1 << 20 })
 }

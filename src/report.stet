@@ -48,6 +48,7 @@ fn describe_crash(record: Record, crash: Crash) -> Text {
   var text = match crash.cause {
     :fault(fault) => fault_text(fault, crash.thread)
     :busy_loop => "thread {crash.thread} kept computing without a call to the kernel"
+    :out_of_memory => "the module used too much memory, and thread {crash.thread} asked for more"
     :panic(stop) => {
       reason = if stop.message.is_empty() { stop.kind } else { stop.message }
       "thread {crash.thread} panicked at {stop.file}:{stop.line}: {reason}"

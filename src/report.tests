@@ -66,6 +66,8 @@ test "a crash's report shows the calls under way, and those that led up to it" {
 table headline(misuse: Misuse) -> Str {
   :panics                => "thread 0 panicked at "
   :computes_forever      => "thread 0 kept computing without a call to the kernel.\n"
+  :allocates_forever     => "the module used too much memory, and thread 0 asked for more.\n"
+  :allocates_at_once     => "the module used too much memory, and thread 0 asked for more.\n"
   :spins                 => "the threads keep taking steps, but no call returns.\n"
   :spins_past_its_halt   => "the threads keep taking steps, but no call returns.\n"
   :locks_twice           => "the threads are deadlocked.\n"
@@ -79,7 +81,7 @@ table headline(misuse: Misuse) -> Str {
 }
 
 test "each kind of misuse is named, along with the call that it was in" {
-  sim.allow_panics(1)
+  sim.allow_panics(2)  // A run that's out of memory is tried twice.
   misuse = each(Misuse.all)
   text = report_on(run_with(misuse, setup))
   expect text.starts_with("FAILED: {headline(misuse)}")

@@ -16,24 +16,48 @@ pub type Seed = Int where it >= 0
 // All that decides a run. Each thread makes `calls` calls, before the last ones that drain it.
 pub data Setup { threads: Count, cap: Size, calls: Count, seed: Seed }
 
-// When a module counts as hung. Both are far beyond what any working call needs.
+// When a module counts as running away. Each is far beyond what any working call needs.
 pub data Patience {
   // For each thread, the steps that may pass without any call returning.
   steps: Size = 100_000,
   // The CPU time that a module may use between two steps.
   cpu: Duration = 2s,
+  // The bytes that a module may hold, on top of what the run's size calls for.
+  memory: Size = 64 << 20,
+}
+
+// A thread's stack counts against the limit too, and so do copies of a queue, which grow with the
+// number of calls.
+fn Patience.memory_limit(self, setup: Setup) -> Size {
+  @memory + setup.threads * ((32 << 10) + setup.calls * (1 << 10))
 }
 
 // Why a run ended early.
-pub type Cause = fault(Fault) | panic(tasks.StopDetails) | busy_loop
+pub type Cause = fault(Fault) | panic(tasks.StopDetails) | busy_loop | out_of_memory
 
 pub data Crash { thread: Thread, cause: Cause }
 pub data Run { record: Record, crash: Crash? }
 
-// The run was stopped for a reason that may not be the module's, such as a lack of memory.
+// The run was stopped for a reason that may not be the module's, such as the grader's own lack of
+// memory.
 pub data Interrupted { reason: tasks.StopReason }
 
 pub fn run(module: any Subsystem, setup: Setup, patience: Patience = Patience {}) -> Run {
+  first = run_once(module, setup, patience)
+  if first.crash?.cause is not some(:out_of_memory) { return first }
+
+  // A stop doesn't say whether the run's limit on memory was reached or the process's. So the
+  // module is only blamed if the process has room for all that the limit allows, which may briefly
+  // be three times the limit, and if a second run is stopped in the same call.
+  has_room = runtime.reserve(3 * patience.memory_limit(setup), is_lasting: false) is not none
+  if not has_room or run_once(module, setup, patience) != first {
+    fail Interrupted { reason: :memory }
+  }
+
+  first
+}
+
+fn run_once(module: any Subsystem, setup: Setup, patience: Patience) -> Run {
   // The cap and the thread count are mixed in, so that one seed doesn't try one workload on all.
   var rng = random.stream(random.stream(setup.seed, setup.threads).next(), setup.cap)
   scripts = workload.scripts(edit rng, setup.threads, setup.calls)
@@ -42,24 +66,30 @@ pub fn run(module: any Subsystem, setup: Setup, patience: Patience = Patience {}
   History.reset(setup.threads)
   Turns.reset(rng, patience.steps * setup.threads)
 
-  cause = contain(patience, () => run_scripts(module, scripts))
+  cause = contain(patience.cpu, patience.memory_limit(setup), () => run_scripts(module, scripts))
   crash = cause.map(found => Crash { thread: Turns.running(), cause: found })
   Run { record: History.record(), crash }
 }
 
-fn contain(patience: Patience, work: concurrent fn() fails Halted) -> Cause? {
-  tasks.isolated(limits: tasks.Limits { cpu: :per_slice(patience.cpu) }, work) catch failure {
+fn contain(cpu: Duration, memory: Size, work: concurrent fn() fails Halted) -> Cause? {
+  tasks.isolated(limits: tasks.Limits { cpu: :per_slice(cpu), memory }, work) catch failure {
     return match failure {
       Halted(_) => :fault(Turns.fault() else fail Interrupted { reason: :canceled })
       tasks.StopReport(report) => match report.reason {
         :panic => :panic(runtime.last_stop() else panic("the run was just stopped"))
-        :cpu => if Turns.fault() is some(fault) { :fault(fault) } else { :busy_loop }
-        :memory | :canceled | :shutdown => fail Interrupted { reason: report.reason }
+        :cpu => unless_halted(:busy_loop)
+        :memory => unless_halted(:out_of_memory)
+        :canceled | :shutdown => fail Interrupted { reason: report.reason }
       }
     }
   }
 
   none
+}
+
+// A module that catches its halt and runs away is reported for what halted it.
+fn unless_halted(cause: Cause) -> Cause {
+  if Turns.fault() is some(fault) { :fault(fault) } else { cause }
 }
 
 fn run_scripts(module: any Subsystem, scripts: [List<Action>]) {

@@ -27,12 +27,14 @@ test "a module that hangs or misuses the kernel is stopped" {
     and fault == fault_for(misuse, crash.thread)
 }
 
-test "a panic or an endless loop ends only its own run" {
-  sim.allow_panics(2)
+test "a panic, an endless loop or a hoard of memory ends only its own run" {
+  sim.allow_panics(4)  // A run that's out of memory is tried twice.
   expect problem_with(:panics, threads: 3) is some(:crash(Crash { cause: :panic(details), .. }))
     and details.message == "not written yet"
   expect problem_with(:computes_forever, threads: 3)
     is some(:crash(Crash { cause: :busy_loop, .. }))
+  expect problem_with(:allocates_forever, threads: 3)
+    is some(:crash(Crash { cause: :out_of_memory, .. }))
 
   run = stress.run(Reference {}, Setup { threads: 3, cap: 1, calls: 5, seed: 1 })
   expect find_problem(1, run) is none

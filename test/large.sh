@@ -15,3 +15,10 @@ code=0
 printf 'threads 1000\ncaps 5000\nseeds 1-4\n' | "$PROGRAM" - --flaw wasted-slot > out || code=$?
 test "$code" = 1
 grep -q '4999 of 5000 queued' out
+
+# A correct module isn't blamed when it's the grader that has too little memory for the plan.
+code=0
+printf 'threads 100000\ncaps 1\ncalls 1\nseeds 1\n' | STET_MEMORY=128M "$PROGRAM" - > out 2> err || code=$?
+test "$code" = 3
+test ! -s out
+grep -q 'no grade, since a run was stopped: the work ran out of memory' err
