@@ -36,6 +36,7 @@
 - A module fails if it holds more than 64 MB, plus 32 KB for each thread and 1 KB for each call in
   the run. If the grader itself hasn't room for three times that, it can't tell whose fault a lack
   of memory is, and gives no grade.
+- It also fails once the queues, between them, hold 100,000 more postings than the run has calls.
 - Of a run's problems, a crash or a hang is reported first, then the unexplained history that went
   wrong earliest, and then a queue that went over its cap.
 - A printed history is one receiver's. Its times are ticks of a clock that all receivers share, so

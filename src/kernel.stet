@@ -45,6 +45,7 @@ pub fn queue_size(thread: Thread) -> Size {
 // Adds the posting at the end. Going over the cap fails the module, even if only for a moment.
 pub fn enqueue(thread: Thread, posting: Posting) {
   step(thread)
+  if not Memory.has_room() { scheduler.halt(:flood) }
   Memory.enqueue(thread, posting)
   if Memory.queue_size(thread) > cap() { History.note_overflow(Turns.running(), thread) }
 }

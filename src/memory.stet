@@ -14,22 +14,25 @@ pub shared port Memory = ControlBlocks {
   set_blocked,
   queue,
   queue_size,
+  has_room,
   enqueue,
   dequeue,
 }
 
-default Memory = ControlBlocks.new(threads: 0, cap: 0)
+default Memory = ControlBlocks.new(threads: 0, cap: 0, room: 0)
 
 data ControlBlock { pending: Mask = 0, blocked: Mask = 0, queue: List<Posting> = [] }
 
-pub type ControlBlocks { queue_cap: Size, blocks: List<ControlBlock> }
+// `room` is how many more postings fit, in all the queues together. The runtime's limit on a run's
+// memory doesn't count them, since they're in a shared value.
+pub type ControlBlocks { queue_cap: Size, room: Int, blocks: List<ControlBlock> }
 
-pub fn ControlBlocks.new(threads: Size, cap: Size) -> ControlBlocks {
-  ControlBlocks { queue_cap: cap, blocks: List.filled(threads, ControlBlock {}) }
+pub fn ControlBlocks.new(threads: Size, cap: Size, room: Size) -> ControlBlocks {
+  ControlBlocks { queue_cap: cap, room, blocks: List.filled(threads, ControlBlock {}) }
 }
 
-fn ControlBlocks.reset(edit self, threads: Size, cap: Size) {
-  self = ControlBlocks.new(threads, cap)
+fn ControlBlocks.reset(edit self, threads: Size, cap: Size, room: Size) {
+  self = ControlBlocks.new(threads, cap, room)
 }
 
 fn ControlBlocks.cap(self) -> Size uses nothing { @queue_cap }
@@ -54,12 +57,17 @@ fn ControlBlocks.queue_size(self, thread: Thread) -> Size uses nothing {
   @blocks[thread].queue.size
 }
 
+fn ControlBlocks.has_room(self) -> Bool uses nothing { @room > 0 }
+
 // Keeping to the cap is the module's job, so this doesn't look at it.
 fn ControlBlocks.enqueue(edit self, thread: Thread, posting: Posting) {
   @blocks[thread].queue.push(posting)
+  @room -= 1
 }
 
 fn ControlBlocks.dequeue(edit self, thread: Thread, slot: Int) -> Posting? {
   edit queue = @blocks[thread].queue
-  if 0 <= slot < queue.size { queue.remove(slot) } else { none }
+  if not (0 <= slot < queue.size) { return none }
+  @room += 1
+  queue.remove(slot)
 }

@@ -10,6 +10,7 @@ pub type Misuse =
   | computes_forever
   | allocates_forever
   | allocates_at_once
+  | enqueues_forever
   | spins
   | spins_past_its_halt
   | locks_twice
@@ -49,6 +50,9 @@ pub Misbehaving is Subsystem {
         loop { hoard.push(List.filled(10_000, Mask(hoard.size))) }
       }
       :allocates_at_once => kernel.set_blocked(thread, List.filled(1 << 19, Mask(0))[thread])
+      :enqueues_forever => loop {
+        kernel.enqueue(thread, Posting { signal: 32, sender: thread, payload: 0 })
+      }
       :spins => loop { _ = kernel.pending(thread) }
       :spins_past_its_halt => loop {
         _ = kernel.pending(thread) catch _ {}
@@ -74,5 +78,10 @@ pub Misbehaving is Subsystem {
 }
 
 pub fn run_with(misuse: Misuse, setup: Setup) -> Run {
-  stress.run(Misbehaving { misuse }, setup, Patience { steps: 100, cpu: 200ms, memory: 1 << 20 })
+  stress.run(Misbehaving { misuse }, setup, Patience {
+    steps: 100,
+    cpu: 200ms,
+    memory: 1 << 20,
+    postings: 50,
+  })
 }

@@ -113,7 +113,7 @@ test "they also agree on crowded histories, whether or not the cap is the right 
 fn has_violation(module: any Subsystem, cap: Size, seed: stress.Seed) -> Bool {
   var rng = random.new(seed)
   scripts = workload.scripts(edit rng, threads: 3, length: 12)
-  Memory.reset(3, cap)
+  Memory.reset(3, cap, room: 1000)
   History.reset(3)
   Turns.reset(rng, patience: 1000)
 

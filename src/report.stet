@@ -74,6 +74,7 @@ fn describe_crash(record: Record, crash: Crash) -> Text {
 table fault_text(fault: Fault, thread: Thread) -> Text {
   :deadlock                | _ => "the threads are deadlocked"
   :livelock                | _ => "the threads keep taking steps, but no call returns"
+  :flood                   | _ => "the queues hold far more postings than were ever posted"
   :no_such_thread(other)   | _ => "thread {thread} named thread {other}, which doesn't exist"
   :no_such_slot(slot)      | _ => "thread {thread} dequeued from slot {slot}, which has no posting"
   :not_holding_lock(other) | _ => "thread {thread} released thread {other}'s lock without holding it"

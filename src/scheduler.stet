@@ -22,6 +22,7 @@ table room(gate: Gate) -> Int {
 pub type Fault =
   | deadlock
   | livelock
+  | flood
   | no_such_thread(Thread)
   | no_such_slot(Int)
   | not_holding_lock(Thread)

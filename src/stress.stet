@@ -24,6 +24,8 @@ pub data Patience {
   cpu: Duration = 2s,
   // The bytes that a module may hold, on top of what the run's size calls for.
   memory: Size = 64 << 20,
+  // The postings that the queues may hold between them, on top of one for each call.
+  postings: Size = 100_000,
 }
 
 // A thread's stack counts against the limit too, and so do copies of a queue, which grow with the
@@ -62,7 +64,7 @@ fn run_once(module: any Subsystem, setup: Setup, patience: Patience) -> Run {
   var rng = random.stream(random.stream(setup.seed, setup.threads).next(), setup.cap)
   scripts = workload.scripts(edit rng, setup.threads, setup.calls)
 
-  Memory.reset(setup.threads, setup.cap)
+  Memory.reset(setup.threads, setup.cap, room: patience.postings + setup.threads * setup.calls)
   History.reset(setup.threads)
   Turns.reset(rng, patience.steps * setup.threads)
 

@@ -31,3 +31,8 @@ test "at every step, each queue is within its cap, and matches its mask unless i
   run = always(queues_are_sound, () => stress.run(Student {}, setup))
   expect run.crash is none
 }
+
+test "it needs no room in the queues beyond what was posted" (threads: Few, seed: stress.Seed) {
+  setup = Setup { threads, cap: 1000, calls: 20, seed }
+  expect stress.run(Student {}, setup, stress.Patience { postings: 0 }).crash is none
+}

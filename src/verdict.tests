@@ -12,6 +12,7 @@ fn problem_with(misuse: Misuse, threads: stress.Count) -> Problem? {
 
 table fault_for(misuse: Misuse, thread: Thread) -> Fault? {
   :spins                                | _ => :livelock
+  :enqueues_forever                     | _ => :flood
   :locks_twice                          | _ => :deadlock
   :keeps_lock                           | _ => :kept_lock(thread)
   :unlocks_free_lock or :hides_its_halt | _ => :not_holding_lock(thread)
