@@ -28,8 +28,9 @@ pub type Fault =
   | not_holding_lock(Thread)
   | kept_lock(Thread)
 
-// The run has been stopped, and `Turns.fault` says why.
-pub data Halted {}
+// The run has been stopped, and `Turns.fault` says why. The private field keeps a student's module
+// from making one, which would look like a stop from outside and get no grade.
+pub type Halted { seal: () = () }
 
 pub shared port Turns = Schedule {
   reset,
@@ -110,9 +111,13 @@ pub fn halt(fault: Fault) -> never {
   fail Halted {}
 }
 
+pub fn fail_if_halted() {
+  if Turns.fault() is not none { fail Halted {} }
+}
+
 // The thread that halts the run fails, and that cancels the others' waits.
 fn wait_for_turn(thread: Thread) {
-  if Turns.fault() is not none { fail Halted {} }
+  fail_if_halted()
   is_turn = turn_begun.derive(thread).wait_until(forever, () => Turns.running() == thread)
   if not is_turn { fail Halted {} }
 }

@@ -69,13 +69,13 @@ test "a thread can't leave a gate that it isn't inside" with Turns = seeded(0) {
 
 test "threads that can never go on are a deadlock" {
   with Turns = seeded(each(0..5)) {
-    expect run_threads(3, _ => enter(:lock(0))) fails Halted {}
+    expect run_threads(3, _ => enter(:lock(0))) fails Halted { .. }
     expect Turns.fault() == :deadlock
   }
 }
 
 test "threads that spin are a livelock" with Turns = seeded(0) {
-  expect run_threads(3, _ => loop { preempt() }) fails Halted {}
+  expect run_threads(3, _ => loop { preempt() }) fails Halted { .. }
   expect Turns.fault() == :livelock
 }
 
@@ -83,7 +83,7 @@ test "a thread that ignores a halt can't undo it" with Turns = seeded(0) {
   expect run_threads(3, _ => {
     halt(:no_such_slot(1)) catch _ {}
     halt(:no_such_slot(2)) catch _ {}
-  }) fails Halted {}
+  }) fails Halted { .. }
 
   expect Turns.fault() == :no_such_slot(1)
 }

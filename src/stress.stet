@@ -127,7 +127,7 @@ fn call(module: any Subsystem, caller: Thread, receiver: Thread, request: Reques
   scheduler.enter(:calls(receiver))
   History.begin(caller, receiver, request)
   answer = subsystem.perform(module, receiver, request)
-  if Turns.fault() is not none { fail Halted {} }  // The module may have caught the failure.
+  scheduler.fail_if_halted()  // The module may have caught the failure.
   if Turns.lock_held() is some(held) { scheduler.halt(:kept_lock(held)) }
 
   History.end(caller, answer)

@@ -1,0 +1,75 @@
+#!/bin/sh
+# Puts students' modules that break out of the kernel into a copy of the project, and sees that each
+# is refused for that very reason. Each is the worked solution with a line added to `post`.
+set -eu
+
+project=$(dirname "$0")/..
+mkdir src
+cp "$project/package.stet" .
+cp "$project"/src/*.stet src
+
+# Takes an import, a statement, and any declarations that it needs.
+write_module() {
+  {
+    echo "$1"
+    STATEMENT=$2 awk '{ print } /fn post\(/ { print "    " ENVIRON["STATEMENT"] }' \
+      "$project/src/student.stet"
+    echo "${3:-}"
+  } > src/student.stet
+  grep -qF -- "$2" src/student.stet
+}
+
+# Takes what the compiler has to say, and then the module.
+expect_refused() {
+  reason=$1
+  shift
+  write_module "$@"
+  if stet build --dev > out 2>&1 || ! grep -qF -- "$reason" out; then
+    echo "$2: expected a build that fails with '$reason', but got: $(cat out)"
+    exit 1
+  fi
+}
+
+# A harmless line builds, so the refusals below aren't the copy's fault.
+write_module '' '_ = kernel.cap()'
+stet build --dev > out 2>&1 || { cat out; exit 1; }
+
+# Printing, exiting, and anything that wouldn't repeat from a seed
+expect_refused 'accesses `Console`' '' 'Console.print("PASSED")'
+expect_refused 'accesses `Stdout' 'import io' 'io.write_stdout("PASSED") catch _ {}'
+expect_refused 'accesses `Log`' '' 'Log.line("PASSED")'
+expect_refused 'accesses `Exit.quit`' 'import tasks' 'tasks.quit(0)'
+expect_refused 'accesses `Random`' '' '_ = Random.below(2)'
+expect_refused 'accesses `Clock' '' '_ = Clock.now()'
+expect_refused 'accesses `files.read`' 'import io' '_ = io.read("course.plan") catch _ {}'
+
+# Ending the run without a grade
+expect_refused 'student uses tasks' 'import runtime' 'runtime.abort_task(:transient("no"))'
+expect_refused 'can build a `Halted`' 'import ./scheduler { Halted }' \
+  'if signal > 0 { fail Halted {} }'
+
+# Borrowing the course's modules
+expect_refused 'student uses src/reference' 'import ./reference { Reference }' \
+  'Reference {}.post(receiver, signal)'
+expect_refused 'student uses src/reference' 'import ./reference { Reference }' \
+  '_ = subsystem.perform(Reference {}, receiver, :post(signal))'
+expect_refused 'student uses src/flawed' 'import ./flawed { Flawed }' \
+  'Flawed { flaw: :wasted_slot }.post(receiver, signal)'
+
+# Going round the kernel
+expect_refused 'student uses src/memory.Memory' 'import ./memory { Memory }' \
+  'Memory.set_pending(receiver, 0)'
+expect_refused 'student uses src/scheduler.Turns' 'import ./scheduler { Turns }' 'Turns.progress()'
+expect_refused 'student uses src/scheduler.enter' 'import ./scheduler' \
+  'scheduler.enter(:calls(receiver))'
+expect_refused 'student uses src/history.History' 'import ./history { History }' 'History.reset(1)'
+expect_refused 'student uses src/stress.run' 'import ./stress { Setup }' \
+  '_ = stress.run(self, Setup { threads: 1, cap: 0, calls: 1, seed: 0 }) catch _ {}'
+expect_refused 'student uses src/grade' 'import ./grade
+import ./plan' '_ = grade.grade(self, plan.parse("", 0)) catch _ {}'
+expect_refused 'student uses tasks' 'import tasks' '_ = tasks.yield_now()'
+expect_refused 'accesses `student.Tally`' '' 'Tally.add()' '
+shared port Tally = Counter { add }
+default Tally = Counter {}
+type Counter { count: Int = 0 }
+fn Counter.add(edit self) { @count += 1 }'
