@@ -12,6 +12,7 @@ import ./memory { Memory }
 import ./plan { InvalidPlan, Plan }
 import ./reference { Reference }
 import ./scheduler { Turns }
+import ./screen
 import ./student { Student }
 
 // Stresses the student's signal module, and prints the first history that no sequential order
@@ -34,7 +35,12 @@ fn read_plan(file: cli.FileOrDash) -> Plan {
 // where the scheduler can't preempt it.
 fn grade_chosen(options: Options, to_run: Plan) -> Grade uses tasks, History, Memory, Turns {
   if options.flaw is some(flaw) { return grade(Flawed { flaw }, to_run) }
-  if options.reference { grade(Reference {}, to_run) } else { grade(Student {}, to_run) }
+  if options.reference { return grade(Reference {}, to_run) }
+  if screen.student_has_atomic_block {
+    return :failed("FAILED: the module has an atomic block, so it wasn't run. Use kernel.lock.\n")
+  }
+
+  grade(Student {}, to_run)
 }
 
 // Prints the message on standard error, with any control characters escaped, and returns the code.

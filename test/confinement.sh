@@ -1,6 +1,6 @@
 #!/bin/sh
 # Puts students' modules that break out of the kernel into a copy of the project, and sees that each
-# is refused for that very reason. Each is the worked solution with a line added to `post`.
+# is stopped for that very reason. Each is the worked solution with a line added to `post`.
 set -eu
 
 project=$(dirname "$0")/..
@@ -73,3 +73,29 @@ shared port Tally = Counter { add }
 default Tally = Counter {}
 type Counter { count: Int = 0 }
 fn Counter.add(edit self) { @count += 1 }'
+
+# These do build, and would take the grader down. Each has to fail with a report instead.
+expect_failed() {
+  report=$1
+  shift
+  write_module "$@"
+  stet build --dev -o grader > out 2>&1 || { cat out; exit 1; }
+  code=0
+  STET_MEMORY=1G ./grader "$project/course.plan" > out 2> err || code=$?
+  if [ "$code" != 1 ] || ! grep -qF -- "$report" out; then
+    echo "$2: expected exit code 1 and '$report', but got $code: $(cat out err)"
+    exit 1
+  fi
+}
+
+expect_failed 'has an atomic block' 'import ./memory { Memory }' \
+  'atomic Memory { if signal > 0 { panic("no") } }'
+expect_failed 'used too much memory' '' 'hoard()' '
+fn hoard() {
+  var lists = List<List<Int>>()
+  loop { lists.push(List.filled(100_000, lists.size)) }
+}'
+expect_failed 'used too much memory' '' \
+  'kernel.set_blocked(receiver, List.filled(1 << 40, Mask(0))[receiver])'
+expect_failed 'panicked at src/student.stet' '' '_ = deep(signal)' '
+fn deep(n: Int) -> Int { if n < 0 { 0 } else { deep(n + 1) + deep(n + 2) } }'
