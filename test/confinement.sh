@@ -4,9 +4,7 @@
 set -eu
 
 project=$(dirname "$0")/..
-mkdir src
-cp "$project/package.stet" .
-cp "$project"/src/*.stet src
+cp -R "$project/package.stet" "$project/src" .
 
 # Takes an import, a statement, and any declarations that it needs.
 write_module() {
