@@ -4,6 +4,8 @@
 // Inboxes whatever the cap is. Which posting a delivery has to carry is in sender_order.
 must not panic
 
+import ./calls { Call }
+import ./rules
 import ./signals { Mask, Ordinary, Queued, Signal, bit, has }
 
 pub type Inbox {
@@ -14,11 +16,21 @@ pub type Inbox {
   counts: [Size; 32] = [0; 32],
 }
   claim @counts.sum() <= @cap
+  claim (@pending & 1) == 0
   claim every signal in 32..64 { has(@pending, signal) == (@counts[signal - 32] > 0) }
+
+// Whether this is the state that the rules give after these calls.
+pub spec fn Inbox.is_after(self, earlier: [Call]) -> Bool {
+  @counts.sum() == rules.queue_size(earlier)
+    and (every signal in 32..64 { @counts[signal - 32] == rules.waiting(earlier, signal) })
+    and (every signal in 1..64 { has(@pending, signal) == rules.is_pending(earlier, signal) })
+    and (every signal in 1..64 { has(@blocked, signal) == rules.is_blocked(earlier, signal) })
+}
 
 pub fn Inbox.new(cap: Size) -> Inbox {
   claim result.cap == cap and result.pending == 0 and result.blocked == 0
   claim result.queue_size() == 0
+  claim result.is_after([])
 
   Inbox { cap }
 }
@@ -57,6 +69,7 @@ pub fn Inbox.post_queued(edit self, signal: Queued) -> Bool {
       == (old @counts)[other - 32] + if result and other == signal { 1 } else { 0 }
   }
 
+  claim @queue_size() == (old self).queue_size() + if result { 1 } else { 0 }
   claim @cap == old @cap and @blocked == old @blocked
 
   if @queue_size() == @cap { return false }
@@ -105,6 +118,7 @@ pub fn Inbox.deliver(edit self) -> Signal? {
     @counts[other - 32] == (old @counts)[other - 32] - if result == other { 1 } else { 0 }
   }
 
+  claim @queue_size() == (old self).queue_size() - if result is some(32..=63) { 1 } else { 0 }
   claim @cap == old @cap and @blocked == old @blocked
 
   signal = try signals.lowest(@pending & ~@blocked)

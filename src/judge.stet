@@ -5,6 +5,7 @@
 import concurrency_check
 import ./calls { Answer, Call }
 import ./inbox { Inbox }
+import ./rules
 import ./sender_order
 import ./signals { Mask, Posting, Signal }
 
@@ -122,6 +123,17 @@ fn Prefix.extend(self, history: [Call], due: Map<Int, Int>, position: Int) -> Pr
 
 // Makes the call on the inbox, and fails unless that gives the call's own answer.
 fn apply(edit inbox: Inbox, call: Call) {
+  claim inbox.cap == old inbox.cap
+
+  // It takes exactly the answers that the rules allow, and keeps the inbox in step with them.
+  claim every earlier: [Call] {
+    if (old inbox).is_after(earlier) { succeeds == rules.allows(inbox.cap, earlier, call) }
+  }
+
+  claim every earlier: [Call] {
+    if (old inbox).is_after(earlier) and succeeds { inbox.is_after(earlier + [call]) }
+  }
+
   var answer = Answer.done
   match call.request {
     :post(signal) => inbox.post(signal)
