@@ -5,6 +5,7 @@
 import concurrency_check
 import ./calls { Answer, Call }
 import ./inbox { Inbox }
+import ./order { calls_in, explains, fits, is_lawful, is_timely }
 import ./rules
 import ./sender_order
 import ./signals { Mask, Posting, Signal }
@@ -22,9 +23,44 @@ pub data Unexplained { position: Int, inbox: Inbox, objection: Objection }
 
 // The start of an order. It has every call before position `next`, and the later ones in `ahead`,
 // which is sorted.
-data Prefix { next: Int, ahead: List<Int>, inbox: Inbox }
+type Prefix { next: Int, ahead: List<Int>, inbox: Inbox }
+  claim @next >= 0
+  claim every i, later in @ahead {
+    later > @next and every j in 0..i { @ahead[j] < later }
+  }
 
 fn Prefix.has(self, position: Int) -> Bool { position < @next or @ahead.has(position) }
+
+// The claims on `new`, `extend` and `is_complete` make an induction: a search that begins with the
+// first, steps by the second and stops at the third has found an order that explains the history.
+fn Prefix.new(cap: Size) -> Prefix {
+  claim result.inbox.cap == cap
+  claim every history: [Call] { result.stands_for(history, []) }
+
+  Prefix { next: 0, ahead: [], inbox: Inbox.new(cap) }
+}
+
+// A Prefix doesn't keep its order, since the search treats all that come to the same thing as one.
+spec fn Prefix.stands_for(self, history: [Call], order: [Int]) -> Bool {
+  is_lawful(@inbox.cap, history, order)
+    and @inbox.is_after(calls_in(history, order))
+    and every position in 0..history.size { @has(position) == order.has(position) }
+}
+
+// The call isn't in the prefix yet, and every call that ended before it began is.
+spec fn Prefix.may_try(self, history: [Call], position: Int) -> Bool {
+  0 <= position < history.size
+    and not @has(position)
+    and every other, call in history { call.ended >= history[position].began or @has(other) }
+}
+
+fn Prefix.is_complete(self, history: [Call]) -> Bool {
+  claim every order: [Int] {
+    if result and @stands_for(history, order) { explains(@inbox.cap, history, order) }
+  }
+
+  @next == history.size
+}
 
 // `history` has the receiver's calls in the order in which they ended. The search never gives up,
 // and its work grows exponentially with the number of calls that overlap.
@@ -35,9 +71,8 @@ pub fn find_unexplained(cap: Size, history: [Call]) -> Unexplained? {
   open = open_calls(history)
   var furthest: Unexplained? = none
 
-  first = Prefix { next: 0, ahead: [], inbox: Inbox.new(cap) }
-  outcome = concurrency_check.search(first, key, Int.max_value(), prefix => {
-    if prefix.next == history.size { return none }
+  outcome = concurrency_check.search(Prefix.new(cap), key, Int.max_value(), prefix => {
+    if prefix.is_complete(history) { return none }
 
     var longer = List<Prefix>()
     for position in prefix.candidates(history, open[prefix.next]) {
@@ -72,9 +107,27 @@ fn key(prefix: Prefix) -> (Int, List<Int>, Mask) {
   (prefix.next, prefix.ahead, prefix.inbox.pending)
 }
 
+spec fn is_in_end_order(history: [Call]) -> Bool {
+  every later in 0..history.size {
+    every earlier in 0..later { history[earlier].ended < history[later].ended }
+  }
+}
+
+// Whether the call at `position` had begun when the one at `ending` ended.
+spec fn has_begun_by(history: [Call], position: Int, ending: Int) -> Bool {
+  0 <= position < history.size
+    and 0 <= ending < history.size
+    and history[position].began <= history[ending].ended
+}
+
 // For each call, lists the calls that were under way as it ended, starting with itself. Only those
 // can come next in an order that has all the earlier calls and lacks that one.
 fn open_calls(history: [Call]) -> List<List<Int>> {
+  claim result.size == history.size
+  claim every earlier, listed in result {
+    every position in listed { has_begun_by(history, position, earlier) }
+  }
+
   var open = List.filled(history.size, List<Int>())
   for position, call in history {
     for earlier in reverse 0..=position {
@@ -88,6 +141,11 @@ fn open_calls(history: [Call]) -> List<List<Int>> {
 
 // Returns the calls in `open` that are worth trying next.
 fn Prefix.candidates(self, history: [Call], open: [Int]) -> List<Int> {
+  proved require is_in_end_order(history) and @next < history.size
+  proved require every position in open { has_begun_by(history, position, @next) }
+
+  claim every position in result { @may_try(history, position) }
+
   left = open.filter(position => not @has(position))
 
   // Postings that succeeded can swap places with each other, so if they're all that's under way,
@@ -101,7 +159,27 @@ fn Prefix.candidates(self, history: [Call], open: [Int]) -> List<Int> {
 
 // Puts the call at `position` next, or fails if the rules would then give another answer.
 fn Prefix.extend(self, history: [Call], due: Map<Int, Int>, position: Int) -> Prefix {
+  proved require sender_order.lists_due(history, due)
+  proved require @may_try(history, position)
+
+  claim if succeeds { result.inbox.cap == @inbox.cap }
+  claim every order: [Int] {
+    if @stands_for(history, order) { succeeds == fits(@inbox.cap, history, order, position) }
+  }
+
+  claim every order: [Int] {
+    if @stands_for(history, order) and succeeds { result.stands_for(history, order + [position]) }
+  }
+
   call = history[position]
+  prove every order: [Int] {
+    calls_in(history, order + [position]) == calls_in(history, order) + [call]
+  }
+
+  prove every order: [Int] {
+    if @stands_for(history, order) { is_timely(history, order, position) }
+  }
+
   var longer = self
   apply(edit longer.inbox, call)
 
@@ -112,13 +190,31 @@ fn Prefix.extend(self, history: [Call], due: Map<Int, Int>, position: Int) -> Pr
     if delivered != oldest { fail Objection.expected_posting(oldest) }
   }
 
-  longer.ahead.insert(longer.ahead.partition_point(other => other < position), position)
-  while longer.ahead.first() == longer.next {
-    _ = longer.ahead.remove(0)
-    longer.next += 1
-  }
-
+  longer.add(position)
   longer
+}
+
+fn Prefix.add(edit self, position: Int) {
+  proved require not @has(position)
+
+  claim every other: Int { @has(other) == ((old self).has(other) or other == position) }
+  claim @inbox == old @inbox
+
+  @ahead.insert(@ahead.partition_point(other => other < position), position)
+  while @ahead.first() == @next {
+    invariant every other: Int {
+      (other < @next or @ahead.has(other)) == ((old self).has(other) or other == position)
+    }
+
+    invariant every i, later in @ahead {
+      later >= @next and every j in 0..i { @ahead[j] < later }
+    }
+
+    invariant @next >= 0
+
+    _ = @ahead.remove(0)
+    @next += 1
+  }
 }
 
 // Makes the call on the inbox, and fails unless that gives the call's own answer.
