@@ -3,7 +3,8 @@
 // An order lists positions in the history.
 import ./calls { Call }
 import ./rules
-import ./sender_order { accepted_posting, delivered_posting, is_due }
+import ./sender_order { Line, accepted_posting, arrived, delivered_posting, is_due, sent }
+import ./signals { Ordinary }
 
 pub spec fn calls_in(history: [Call], order: [Int]) -> [Call] {
   claim result.size <= order.size
@@ -44,4 +45,45 @@ pub spec fn is_lawful(cap: Size, history: [Call], order: [Int]) -> Bool {
 
 pub spec fn explains(cap: Size, history: [Call], order: [Int]) -> Bool {
   is_lawful(cap, history, order) and every position in 0..history.size { order.has(position) }
+}
+
+// The lemmas below say what can't have happened in a history that's explained. They don't restate
+// the rules, so they'd catch a mistake in those.
+
+pub proof fn never_over_cap(cap: Size, history: [Call], order: [Int]) {
+  require is_lawful(cap, history, order)
+
+  claim rules.queue_size(calls_in(history, order)) <= cap
+
+  if order.size > 0 { never_over_cap(cap, history, order[..order.size - 1]) }
+}
+
+pub proof fn no_signal_is_made_up(cap: Size, history: [Call], order: [Int], signal: Ordinary) {
+  require is_lawful(cap, history, order)
+
+  spec calls = calls_in(history, order)
+  spec owed = if rules.is_pending(calls, signal) { 1 } else { 0 }
+  claim calls.count(call => call.answer == :delivered(:ordinary(signal))) + owed
+    <= calls.count(call => call.request == :post(signal))
+
+  if order.size > 0 {
+    no_signal_is_made_up(cap, history, order[..order.size - 1], signal)
+  }
+}
+
+pub proof fn no_sender_is_reordered(cap: Size, history: [Call], order: [Int], line: Line) {
+  require explains(cap, history, order)
+
+  claim arrived(history, line).is_prefix_of(sent(history, line))
+
+  all_are_in_turn(cap, history, order)
+  sender_order.arrives_in_order(history, line)
+}
+
+proof fn all_are_in_turn(cap: Size, history: [Call], order: [Int]) {
+  require is_lawful(cap, history, order)
+
+  claim every position in order { sender_order.is_in_turn(history, position) }
+
+  if order.size > 0 { all_are_in_turn(cap, history, order[..order.size - 1]) }
 }

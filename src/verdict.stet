@@ -12,6 +12,12 @@ pub type Problem =
 
 // If several receivers' histories are unexplained, this returns the one that went wrong first.
 pub fn find_problem(cap: Size, run: Run) -> Problem? {
+  // A run passes exactly when there's nothing wrong with it.
+  claim (result is none)
+    == (run.crash is none
+      and run.record.overflow is none
+      and every history in run.record.histories { judge.find_unexplained(cap, history) is none })
+
   // A crash leaves calls without answers, and the others can't be judged without those.
   if run.crash is some(crash) { return :crash(crash) }
 
