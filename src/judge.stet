@@ -210,8 +210,6 @@ fn Prefix.add(edit self, position: Int) {
       later >= @next and every j in 0..i { @ahead[j] < later }
     }
 
-    invariant @next >= 0
-
     _ = @ahead.remove(0)
     @next += 1
   }

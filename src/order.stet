@@ -76,14 +76,5 @@ pub proof fn no_sender_is_reordered(cap: Size, history: [Call], order: [Int], li
 
   claim arrived(history, line).is_prefix_of(sent(history, line))
 
-  all_are_in_turn(cap, history, order)
   sender_order.arrives_in_order(history, line)
-}
-
-proof fn all_are_in_turn(cap: Size, history: [Call], order: [Int]) {
-  require is_lawful(cap, history, order)
-
-  claim every position in order { sender_order.is_in_turn(history, position) }
-
-  if order.size > 0 { all_are_in_turn(cap, history, order[..order.size - 1]) }
 }

@@ -29,10 +29,7 @@ proof fn sources_are_in_order(history: [Call], count: Int, line: Line) {
     }
   }
 
-  if count > 0 {
-    sources_are_in_order(history, count - 1, line)
-    prove history[..count][..count - 1] == history[..count - 1]
-  }
+  if count > 0 { sources_are_in_order(history, count - 1, line) }
 }
 
 spec fn waiting_in(waiting: Map<Line, Deque<Int>>, line: Line) -> [Int] {
@@ -64,10 +61,7 @@ proof fn sent_only_grows(history: [Call], count: Int, line: Line) {
 
   claim sent(history[..count], line).is_prefix_of(sent(history, line))
 
-  if count < history.size {
-    sent_only_grows(history[..history.size - 1], count, line)
-    prove history[..history.size - 1][..count] == history[..count]
-  }
+  if count < history.size { sent_only_grows(history[..history.size - 1], count, line) }
 }
 
 proof fn arrives_in_order_up_to(history: [Call], count: Int, line: Line) {
@@ -78,8 +72,6 @@ proof fn arrives_in_order_up_to(history: [Call], count: Int, line: Line) {
 
   if count == 0 { return }
   arrives_in_order_up_to(history, count - 1, line)
-  prove history[..count][..count - 1] == history[..count - 1]
-  prove is_in_turn(history, count - 1)
   if delivered_posting(history[count - 1]) is some(taken) and line_of(taken) == line {
     spec n = arrived(history[..count - 1], line).size
     prove every source in 0..history.size {
@@ -88,7 +80,6 @@ proof fn arrives_in_order_up_to(history: [Call], count: Int, line: Line) {
       }
     } by {
       sent_only_grows(history, source + 1, line)
-      prove history[..source + 1][..source] == history[..source]
     }
   }
 }
