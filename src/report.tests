@@ -39,6 +39,29 @@ test "a report shows the calls up to the blamed one, with those that overlap it"
     """
 }
 
+test "a delivery that's out of turn is told which posting was due" {
+  (first, second) =
+    (Posting { signal: 40, sender: 1, payload: 7 }, Posting { signal: 40, sender: 1, payload: 8 })
+  (delivered, objection) = each(
+    (second, "it should deliver the sender's oldest: 40 with payload 7 from thread 1"),
+    (Posting { ..first, sender: 2 }, "the queue has no posting of that signal from that sender"),
+  )
+  history: List<Call> = [
+    Call { caller: 1, request: :post_queued(first), answer: :accepted, began: 1, ended: 2 },
+    Call { caller: 1, request: :post_queued(second), answer: :accepted, began: 3, ended: 4 },
+    Call {
+      caller: 0,
+      request: :deliver,
+      answer: :delivered(:queued(delivered)),
+      began: 5,
+      ended: 6,
+    },
+  ]
+  found = judge.find_unexplained(2, history) else panic("the history passed")
+  expect describe_unexplained(0, history, found)
+    .ends_with("2 of 2 queued,\nand then {objection}.\n")
+}
+
 test "a crash's report shows the calls under way, and those that led up to it" {
   posted = Call { caller: 0, request: :post(9), answer: :done, began: 1, ended: 2 }
   open: List<OpenCall?> = [

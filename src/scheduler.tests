@@ -67,6 +67,20 @@ test "a thread can't leave a gate that it isn't inside" with Turns = seeded(0) {
   })
 }
 
+test "nor can it release a lock twice, or one that another thread holds" {
+  with Turns = seeded(each(0..5)) {
+    run_threads(2, _ => {
+      enter(:lock(0))
+      preempt()
+      expect Turns.leave(:lock(0))
+      for _ in 0..5 {
+        expect not Turns.leave(:lock(0))
+        preempt()
+      }
+    })
+  }
+}
+
 test "threads that can never go on are a deadlock" {
   with Turns = seeded(each(0..5)) {
     expect run_threads(3, _ => enter(:lock(0))) fails Halted { .. }
