@@ -45,21 +45,26 @@ pub data Run { record: Record, crash: Crash? }
 pub data Interrupted { reason: tasks.StopReason }
 
 pub fn run(module: any Subsystem, setup: Setup, patience: Patience = Patience {}) -> Run {
-  first = run_once(module, setup, patience)
-  if first.crash?.cause is not some(:out_of_memory) { return first }
+  // Counting `Frozen` values against the limit on memory halves the speed. So only the process's
+  // limit stops a hoard of those at first, and the run's own does when it's repeated.
+  first = run_once(module, setup, patience, count_frozen: false)
+  if not first.is_out_of_memory() { return first }
 
-  // A stop doesn't say whether the run's limit on memory was reached or the process's. So the
-  // module is only blamed if the process has room for all that the limit allows, which may briefly
-  // be three times the limit, and if a second run is stopped in the same call.
+  // A stop doesn't say whether the run's limit was reached or the process's. So the module is only
+  // blamed if the process has room for all that the limit allows, which may briefly be three times
+  // the limit, and if the run is then stopped again.
   has_room = runtime.reserve(3 * patience.memory_limit(setup), is_lasting: false) is not none
-  if not has_room or run_once(module, setup, patience) != first {
-    fail Interrupted { reason: :memory }
+  if has_room {
+    second = run_once(module, setup, patience, count_frozen: true)
+    if second.is_out_of_memory() { return second }
   }
 
-  first
+  fail Interrupted { reason: :memory }
 }
 
-fn run_once(module: any Subsystem, setup: Setup, patience: Patience) -> Run {
+fn Run.is_out_of_memory(self) -> Bool { @crash?.cause is some(:out_of_memory) }
+
+fn run_once(module: any Subsystem, setup: Setup, patience: Patience, count_frozen: Bool) -> Run {
   // The cap and the thread count are mixed in, so that one seed doesn't try one workload on all.
   var rng = random.stream(random.stream(setup.seed, setup.threads).next(), setup.cap)
   scripts = workload.scripts(edit rng, setup.threads, setup.calls)
@@ -68,13 +73,14 @@ fn run_once(module: any Subsystem, setup: Setup, patience: Patience) -> Run {
   History.reset(setup.threads)
   Turns.reset(rng, patience.steps * setup.threads)
 
-  cause = contain(patience.cpu, patience.memory_limit(setup), () => run_scripts(module, scripts))
+  limits = tasks.Limits { cpu: :per_slice(patience.cpu), memory: patience.memory_limit(setup) }
+  cause = contain(limits, count_frozen, () => run_scripts(module, scripts))
   crash = cause.map(found => Crash { thread: Turns.running(), cause: found })
   Run { record: History.record(), crash }
 }
 
-fn contain(cpu: Duration, memory: Size, work: concurrent fn() fails Halted) -> Cause? {
-  tasks.isolated(limits: tasks.Limits { cpu: :per_slice(cpu), memory }, work) catch failure {
+fn contain(limits: tasks.Limits, count_frozen: Bool, work: concurrent fn() fails Halted) -> Cause? {
+  tasks.isolated(limits, count_frozen, f: work) catch failure {
     return match failure {
       Halted(_) => :fault(Turns.fault() else fail Interrupted { reason: :canceled })
       tasks.StopReport(report) => match report.reason {

@@ -23,15 +23,21 @@ test "a setup gives one history, however the runtime orders the tasks" {
   setup = Setup { threads: 3, cap: 2, calls: 4, seed: 7 }
   expected = run(Reference {}, setup).record
   expect run(Reference {}, Setup { ..setup, seed: 8 }).record != expected
-  simulate(() => {
-    // A run that's stopped from outside fails. It's never blamed on the module.
-    result = run(Reference {}, setup) catch Interrupted(_) {
-      expect Sim.has_faults()
-      return
-    }
 
+  // A task_panic is a stop for memory, and no grader could tell two of them from a module's own.
+  // The next test has them one at a time.
+  simulate(except: [:task_panic], () => {
+    result = run(Reference {}, setup)
     expect result.crash is none
     expect result.record == expected
+  })
+}
+
+test "a run that's stopped once from outside gets no grade, and isn't blamed on the module" {
+  setup = Setup { threads: 3, cap: 2, calls: 4, seed: 7 }
+  operation = each("Turns.enter", "Turns.step", "Turns.finish", "History.begin", "History.end")
+  simulate(replay: "task_panic({operation}, {each(1..=6)})", () => {
+    expect run(Reference {}, setup) fails Interrupted { reason: :memory }
   })
 }
 

@@ -79,7 +79,7 @@ expect_failed() {
   write_module "$@"
   stet build --dev -o grader > out 2>&1 || { cat out; exit 1; }
   code=0
-  STET_MEMORY=1G ./grader "$project/course.plan" > out 2> err || code=$?
+  STET_MEMORY=512M ./grader "$project/course.plan" > out 2> err || code=$?
   if [ "$code" != 1 ] || ! grep -qF -- "$report" out; then
     echo "$2: expected exit code 1 and '$report', but got $code: $(cat out err)"
     exit 1
@@ -92,6 +92,11 @@ expect_failed 'used too much memory' '' 'hoard()' '
 fn hoard() {
   var lists = List<List<Int>>()
   loop { lists.push(List.filled(100_000, lists.size)) }
+}'
+expect_failed 'used too much memory' '' 'hoard_frozen()' '
+fn hoard_frozen() {
+  var lists = List<Frozen<List<Int>>>()
+  loop { lists.push(Frozen.of(List.filled(100_000, kernel.queue_size(0)))) }
 }'
 expect_failed 'used too much memory' '' \
   'kernel.set_blocked(receiver, List.filled(1 << 40, Mask(0))[receiver])'
