@@ -59,27 +59,47 @@ but the machine limits threads times calls.
 A module is a record `Student` with the six calls in src/subsystem.stet. It keeps its state in the
 kernel (src/kernel.stet), which has a pending mask, a blocked mask, a queue and a lock for each
 thread, and may switch threads before every access. A module that prints, exits or shares state of
-its own doesn't build. NOTES.md says how the spec is read where it leaves room.
+its own doesn't build, though the debug print `trace` works, on standard error. One with an `atomic`
+block fails. NOTES.md says how the spec is read where it leaves room.
 
 ## What's proved, and what's tested
 
-These are **proved** of the sequential rules that modules are judged by (src/inbox.stet):
+These are **proved** of the judge, which decides whether a history is explained:
 
-- Posting an ordinary signal sets its pending bit, a second posting changes nothing, and only its
-  delivery clears it.
-- The queue never holds more than its cap. A posting is refused exactly when the queue is full, and
-  then changes nothing. A queued signal is pending exactly while a posting of it is waiting.
-- A delivery takes the lowest signal that's pending and unblocked whenever there is one, and uses up
-  nothing else.
+- **The sequential rules** (src/inbox.stet). Posting an ordinary signal sets its pending bit, a
+  second posting changes nothing, and only its delivery clears it. The queue never holds more than
+  its cap. A posting is refused exactly when the queue is full, and then changes nothing. A queued
+  signal is pending exactly while a posting of it is waiting. A delivery takes the lowest signal
+  that's pending and unblocked whenever there is one, and uses up nothing else.
+- **Each sender's order** (src/sender_order.stet). A sender's nth delivery of a queued signal has to
+  carry its nth accepted posting of that signal, payload and all.
+- **Each step of the search** (src/judge.stet). A call is only tried next in an order once every
+  call that ended before it began is in the order. It's then added exactly when the spec's rules
+  (src/rules.stet) and its sender's order allow its answer. An order only counts as complete once it
+  has every call.
+- **What an explained history can't have** (src/order.stet): a queue over its cap, an ordinary signal
+  that's delivered more often than it was posted, or a sender's posting of a signal that arrives
+  twice, altered, or ahead of an earlier one.
+- **The verdict** (src/verdict.stet). A run passes exactly when it didn't crash, no queue went over
+  its cap, and the search explained every receiver's history.
 
-The rest is only **tested**:
+The proofs stop there, and say nothing of a judge that panics or never finishes. The rest is only
+**tested**:
 
-- The search for an order, and the rule on each sender's order and payloads, are compared with a
-  plain model that tries every order.
+- That the search as a whole only strings those steps together, that the orders which it skips
+  couldn't have helped, and which call it blames. It's compared with a plain model that tries every
+  order.
+- That a history records what the module really did, and that every run of a plan is judged.
 - The reference module and the worked solution pass on generated runs, by the grader and by an
   independent checker. Their caps and queued pending bits are checked at every simulated step, and
-  the reference's ordinary bits after every call.
-- Each sample flaw is found, a run repeats exactly from its plan, and crashes and hangs are reported.
+  the reference's ordinary bits after every call. A correct module of another design passes too.
+- Runs include equal postings, and every ordinary or every queued signal pending at once. Each
+  sample flaw is found, and a run repeats exactly from its plan.
+- A module that crashes, hangs, eats memory or floods the queues is reported. One that prints,
+  exits, borrows the course's module or goes round the kernel doesn't build (test/confinement.sh).
+
+These are **checked at run time**, on each run: the cap at every `enqueue`, the use of locks, and the
+limits on a module's steps, time and memory.
 
 A pass covers the schedules that were tried, and no others. Any number of threads may be in calls at
 once, but at most 8 on one receiver, which keeps the search short enough to always finish.
