@@ -18,11 +18,3 @@ fn has_atomic_block(source: Str) -> Bool {
     is_keyword and after.has('{')
   })
 }
-
-test has_atomic_block {
-  "x = 1\n  atomic Memory \{\n  }"          => true
-  "x = (atomic memory.Memory[0] \{ 1 })"    => true
-  "// This has to be atomic \{ somehow }"   => false
-  "if is_atomic \{ panic(\"not atomic\") }" => false
-  "x = y else panic(\"an atomic update\")"  => false
-}

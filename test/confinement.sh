@@ -88,6 +88,8 @@ expect_failed() {
 
 expect_failed 'has an atomic block' 'import ./memory { Memory }' \
   'atomic Memory { if signal > 0 { panic("no") } }'
+expect_failed 'has an atomic block' 'import ./memory { Memory }' \
+  'is_atomic = true; atomic Memory { if is_atomic { panic("no") } }'
 expect_failed 'used too much memory' '' 'hoard()' '
 fn hoard() {
   var lists = List<List<Int>>()
@@ -102,3 +104,8 @@ expect_failed 'used too much memory' '' \
   'kernel.set_blocked(receiver, List.filled(1 << 40, Mask(0))[receiver])'
 expect_failed 'panicked at src/student.stet' '' '_ = deep(signal)' '
 fn deep(n: Int) -> Int { if n < 0 { 0 } else { deep(n + 1) + deep(n + 2) } }'
+
+# A correct module that only speaks of atomic steps passes.
+write_module '' 'if signal > 31 { panic("an atomic update of {receiver}") }'
+stet build --dev -o grader > out 2>&1 || { cat out; exit 1; }
+printf 'threads 2\ncaps 1\nseeds 1\n' | ./grader - > out || { cat out; exit 1; }
