@@ -38,7 +38,7 @@
   of memory is, and gives no grade.
 - It also fails once the queues, between them, hold 100,000 more postings than the run has calls.
 - A module that has an `atomic` block fails without being run, since nothing could stop a panic or
-  a loop inside one. The grader looks for the keyword and its `{` on one line, outside comments.
+  a loop inside one.
 - Of a run's problems, a crash or a hang is reported first, then the unexplained history that went
   wrong earliest, and then a queue that went over its cap.
 - A printed history is one receiver's. Its times are ticks of a clock that all receivers share, so
