@@ -72,6 +72,24 @@ default Tally = Counter {}
 type Counter { count: Int = 0 }
 fn Counter.add(edit self) { @count += 1 }'
 
+# Standing in for the grader's own state, here so that a queue can go over its cap unseen
+expect_refused 'student uses src/history.History.implement' 'import ./calls { Answer, Request }
+import ./history { History, Record }' 'with History = Quiet {} { overfill(receiver) }' '
+fn overfill(thread: Thread) {
+  kernel.lock(thread)
+  kernel.enqueue(thread, Posting { signal: 32, sender: 0, payload: 0 })
+  _ = kernel.dequeue(thread, kernel.queue_size(thread) - 1)
+  kernel.unlock(thread)
+}
+type Quiet {}
+Quiet is History {
+  fn reset(self, _threads: Size) {}
+  fn begin(self, _caller: Thread, _receiver: Thread, _request: Request) {}
+  fn end(self, _caller: Thread, _answer: Answer) {}
+  fn note_overflow(self, _caller: Thread, _queue: Thread) {}
+  fn record(self) -> Record { Record { histories: [], open: [] } }
+}'
+
 # These do build, and would take the grader down. Each has to fail with a report instead.
 expect_failed() {
   report=$1
