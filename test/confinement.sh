@@ -90,6 +90,19 @@ Quiet is History {
   fn record(self) -> Record { Record { histories: [], open: [] } }
 }'
 
+# Nor may it provide any other port that the grader has, or later gets.
+for file in "$project"/src/*.stet; do
+  module=$(basename "$file" .stet)
+  tr '\n' ' ' < "$file" | grep -o 'pub shared port [^}]*}' | tr -d '{}' > ports || true
+  test "$(wc -l < ports)" = "$(grep -c '^pub .*port ' "$file")"
+  while read -r _pub _shared _port port _equals _provider operations; do
+    expect_refused "src/$module.$port.implement" "import ./$module { $port }" \
+      "with $port = Own {} { _ = kernel.cap() }" "
+type Own {}
+Own is $port { forward ${operations%,} }"
+  done < ports
+done
+
 # These do build, and would take the grader down. Each has to fail with a report instead.
 expect_failed() {
   report=$1
