@@ -4,13 +4,14 @@ stet 55 sha384:26ddffcae810c9e652173bd82c143449b901fbec22662ef3d37be99e9c436ea6b
 limits src/main.stet
   may read args
   // A student's module has to go through src/kernel, where every access can be preempted. It can't
-  // reach the grader's own state, or borrow the course's module.
-  only src/kernel, src/reference, src/stress may use src/memory.Memory
+  // reach the grader's own state, or borrow the course's module. A line that names a port only
+  // limits calls of it, and one that names its file also limits who may provide it.
+  only src/kernel, src/reference, src/stress may use src/memory.stet
   only src/kernel, src/scheduler, src/stress may use src/scheduler.Turns
   only src/kernel, src/reference, src/stress may use src/scheduler.stet
   only src/grade may use src/stress.run
   only src/main may use src/grade.stet
-  only src/kernel, src/stress may use src/history.History
+  only src/kernel, src/stress may use src/history.stet
   only src/main, src/flawed may use src/reference.stet
   only src/main may use src/flawed.stet
   only src/scheduler, src/stress may use tasks
