@@ -10,6 +10,7 @@ pub type Misuse =
   | computes_forever
   | allocates_forever
   | allocates_at_once
+  | holds_frozen
   | enqueues_forever
   | spins
   | spins_past_its_halt
@@ -50,6 +51,10 @@ pub Misbehaving is Subsystem {
         loop { hoard.push(List.filled(10_000, Mask(hoard.size))) }
       }
       :allocates_at_once => kernel.set_blocked(thread, List.filled(1 << 19, Mask(0))[thread])
+      :holds_frozen => {
+        hoard = List.filled_by(100, index => Frozen.of(List.filled(10_000, Mask(index))))
+        kernel.set_blocked(thread, kernel.blocked(thread) | hoard[0][0])
+      }
       :enqueues_forever => loop {
         kernel.enqueue(thread, Posting { signal: 32, sender: thread, payload: 0 })
       }

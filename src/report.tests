@@ -91,6 +91,7 @@ table headline(misuse: Misuse) -> Str {
   :computes_forever      => "thread 0 kept computing without a call to the kernel.\n"
   :allocates_forever     => "the module used too much memory, and thread 0 asked for more.\n"
   :allocates_at_once     => "the module used too much memory, and thread 0 asked for more.\n"
+  :holds_frozen          => "the module used too much memory, and thread 0 asked for more.\n"
   :enqueues_forever      => "the queues hold far more postings than were ever posted.\n"
   :spins                 => "the threads keep taking steps, but no call returns.\n"
   :spins_past_its_halt   => "the threads keep taking steps, but no call returns.\n"
