@@ -1,0 +1,76 @@
+// Tests the limit on a module's memory, with a module that's correct but for what it holds.
+import sim
+import ./kernel
+import ./reference { Reference }
+import ./signals { Delivery, Mask, Ordinary, Posting, Thread }
+import ./stress { Patience, Setup }
+import ./subsystem { Subsystem }
+
+type Store = list | text | boxed | map | deque | frozen | frozen_text
+
+type Piece =
+  | list(List<u8>)
+  | text(Text)
+  | boxed(Box<List<u8>>)
+  | map(Map<Int, List<u8>>)
+  | deque(Deque<List<u8>>)
+  | frozen(Frozen<List<u8>>)
+  | frozen_text(Frozen<Text>)
+
+fn Piece.new(store: Store, size: Size) -> Piece {
+  bytes = List.filled(size, u8(1))
+  match store {
+    :list => :list(bytes)
+    :text => :text("a".repeat(size))
+    :boxed => :boxed(Box.of(bytes))
+    :map => :map(Map.of_pairs([(0, bytes)]))
+    :deque => {
+      var deque = Deque<List<u8>>()
+      deque.push_back(bytes)
+      :deque(deque)
+    }
+    :frozen => :frozen(Frozen.of(bytes))
+    :frozen_text => :frozen_text(Frozen.of("a".repeat(size)))
+  }
+}
+
+// It holds its pieces while it reads the pending mask, and then frees them.
+data Hoarding { store: Store, pieces: Size, piece_size: Size }
+
+Hoarding is Subsystem {
+  fn post(self, receiver: Thread, signal: Ordinary) { Reference {}.post(receiver, signal) }
+
+  fn post_queued(self, receiver: Thread, posting: Posting) -> Bool {
+    Reference {}.post_queued(receiver, posting)
+  }
+
+  fn block(self, thread: Thread, mask: Mask) { Reference {}.block(thread, mask) }
+
+  fn unblock(self, thread: Thread, mask: Mask) { Reference {}.unblock(thread, mask) }
+
+  fn deliver(self, thread: Thread) -> Delivery? { Reference {}.deliver(thread) }
+
+  fn pending(self, thread: Thread) -> Mask {
+    hoard = List.filled_by(@pieces, _ => Piece.new(@store, @piece_size))
+    mask = kernel.pending(thread)
+    if hoard.size != @pieces { panic("the hoard is still held") }
+    mask
+  }
+}
+
+const limit = 1 << 20
+
+type Pieces = Int where 1 <= it <= 200
+
+fn cause_of_crash(store: Store, pieces: Pieces, bytes: Size) -> stress.Cause? {
+  module = Hoarding { store, pieces, piece_size: bytes / pieces }
+  setup = Setup { threads: 1, cap: 0, calls: 1, seed: 0 }
+  stress.run(module, setup, Patience { memory: limit }).crash?.cause
+}
+
+// The runtime's limit is loose, by up to three times.
+test "a module is held to its limit, however it stores its bytes" (store: Store, pieces: Pieces) {
+  sim.allow_panics(2)  // A run that's out of memory is tried twice.
+  expect cause_of_crash(store, pieces, limit / 4) is none
+  expect cause_of_crash(store, pieces, limit * 4) is some(:out_of_memory)
+}
