@@ -51,7 +51,7 @@ over its cap even for a moment.
 
 Every combination is run in the order written, with seeds changing fastest and threads slowest. A
 run ends with each thread unblocking everything and taking what's left. course.plan's 2,400 runs
-take about 3 seconds. A run's whole history is kept in memory, at up to 700 bytes a call, and nothing
+take about 6 seconds. A run's whole history is kept in memory, at up to 700 bytes a call, and nothing
 but the machine limits threads times calls.
 
 ## Writing a module

@@ -45,9 +45,7 @@ pub data Run { record: Record, crash: Crash? }
 pub data Interrupted { reason: tasks.StopReason }
 
 pub fn run(module: any Subsystem, setup: Setup, patience: Patience = Patience {}) -> Run {
-  // Counting `Frozen` values against the limit on memory halves the speed. So only the process's
-  // limit stops a hoard of those at first, and the run's own does when it's repeated.
-  first = run_once(module, setup, patience, count_frozen: false)
+  first = run_once(module, setup, patience)
   if not first.is_out_of_memory() { return first }
 
   // A stop doesn't say whether the run's limit was reached or the process's. So the module is only
@@ -55,7 +53,7 @@ pub fn run(module: any Subsystem, setup: Setup, patience: Patience = Patience {}
   // the limit, and if the run is then stopped again.
   has_room = runtime.reserve(3 * patience.memory_limit(setup), is_lasting: false) is not none
   if has_room {
-    second = run_once(module, setup, patience, count_frozen: true)
+    second = run_once(module, setup, patience)
     if second.is_out_of_memory() { return second }
   }
 
@@ -64,7 +62,7 @@ pub fn run(module: any Subsystem, setup: Setup, patience: Patience = Patience {}
 
 fn Run.is_out_of_memory(self) -> Bool { @crash?.cause is some(:out_of_memory) }
 
-fn run_once(module: any Subsystem, setup: Setup, patience: Patience, count_frozen: Bool) -> Run {
+fn run_once(module: any Subsystem, setup: Setup, patience: Patience) -> Run {
   // The cap and the thread count are mixed in, so that one seed doesn't try one workload on all.
   var rng = random.stream(random.stream(setup.seed, setup.threads).next(), setup.cap)
   scripts = workload.scripts(edit rng, setup.threads, setup.calls)
@@ -74,13 +72,14 @@ fn run_once(module: any Subsystem, setup: Setup, patience: Patience, count_froze
   Turns.reset(rng, patience.steps * setup.threads)
 
   limits = tasks.Limits { cpu: :per_slice(patience.cpu), memory: patience.memory_limit(setup) }
-  cause = contain(limits, count_frozen, () => run_scripts(module, scripts))
+  cause = contain(limits, () => run_scripts(module, scripts))
   crash = cause.map(found => Crash { thread: Turns.running(), cause: found })
   Run { record: History.record(), crash }
 }
 
-fn contain(limits: tasks.Limits, count_frozen: Bool, work: concurrent fn() fails Halted) -> Cause? {
-  tasks.isolated(limits, count_frozen, f: work) catch failure {
+fn contain(limits: tasks.Limits, work: concurrent fn() fails Halted) -> Cause? {
+  // `count_frozen: false` would double the speed, but let a module hoard `Frozen` values unchecked.
+  tasks.isolated(limits, f: work) catch failure {
     return match failure {
       Halted(_) => :fault(Turns.fault() else fail Interrupted { reason: :canceled })
       tasks.StopReport(report) => match report.reason {
