@@ -22,3 +22,16 @@ printf 'threads 100000\ncaps 1\ncalls 1\nseeds 1\n' | STET_MEMORY=128M "$PROGRAM
 test "$code" = 3
 test ! -s out
 grep -q 'no grade, since a run was stopped: the work ran out of memory' err
+
+# Nor does the grader go past its own limit, whether in making up a run's calls or in judging them.
+code=0
+printf 'threads 2\ncaps 1\ncalls 10000000\n' | STET_MEMORY=64M "$PROGRAM" - > out 2> err || code=$?
+test "$code" = 3
+grep -q "no grade, since there isn't the memory for 2 threads with 10,000,000 calls each" err
+
+# This run fits, and the search for an order of it takes over 100 MB.
+code=0
+printf 'threads 16\ncaps 3000\ncalls 1500\nseeds 10\n' |
+  STET_MEMORY=48M "$PROGRAM" - --flaw wasted-slot > out 2> err || code=$?
+test "$code" = 3
+grep -q 'no grade, since a run was stopped: the work ran out of memory' err
