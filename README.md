@@ -51,8 +51,9 @@ over its cap even for a moment.
 
 Every combination is run in the order written, with seeds changing fastest and threads slowest. A
 run ends with each thread unblocking everything and taking what's left. course.plan's 2,400 runs
-take about 6 seconds. A run's whole history is kept in memory, at up to 700 bytes a call, and nothing
-but the machine limits threads times calls.
+take about 6 seconds. A run's whole history is kept in memory, at up to 700 bytes a call, and
+judging one that fails may take over ten times that. A run that doesn't fit in the machine, or in
+STET_MEMORY if that's set, gets no grade.
 
 ## Writing a module
 

@@ -14,4 +14,4 @@ limits src/main.stet
   only src/kernel, src/stress may use src/history.stet
   only src/main, src/flawed may use src/reference.stet
   only src/main may use src/flawed.stet
-  only src/scheduler, src/stress may use tasks
+  only src/grade, src/scheduler, src/stress may use tasks

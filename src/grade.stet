@@ -1,7 +1,8 @@
 // Runs a module against a whole plan.
+import tasks
 import ./plan { Plan }
 import ./report
-import ./stress
+import ./stress { Interrupted }
 import ./subsystem { Subsystem }
 import ./verdict
 
@@ -14,6 +15,13 @@ data FailedRun { report: Text }
 
 // Stops at the first run that goes wrong.
 pub fn grade(module: any Subsystem, plan: Plan) -> Grade {
+  // The process's limit on memory only binds work that's isolated.
+  tasks.isolated(() => grade_runs(module, plan)) catch tasks.StopReport(stop) {
+    fail Interrupted { reason: stop.reason }
+  }
+}
+
+fn grade_runs(module: any Subsystem, plan: Plan) -> Grade {
   var totals = Totals {}
   plan.each_setup(setup => {
     run = stress.run(module, setup)

@@ -13,6 +13,7 @@ import ./plan { InvalidPlan, Plan }
 import ./reference { Reference }
 import ./scheduler { Turns }
 import ./screen
+import ./stress { Interrupted, Setup, TooLarge }
 import ./student { Student }
 
 // Stresses the student's signal module, and prints the first history that no sequential order
@@ -48,6 +49,10 @@ fn report_error(exit_code: u8, message: Str) -> u8 {
   io.report(exit_code, "sigstress: {system.unquoted_line(message)}")
 }
 
+fn size_text(setup: Setup) -> Text {
+  "{setup.threads.with_noun("thread", "threads")} with {setup.calls.with_noun("call", "calls")} each"
+}
+
 fn main() -> u8 {
   options = cli.read<Options>("sigstress") catch e { return cli.report(e) }
   to_run = read_plan(options.plan) catch e {
@@ -58,7 +63,12 @@ fn main() -> u8 {
   }
 
   result = grade_chosen(options, to_run) catch e {
-    return report_error(3, "no grade, since a run was stopped: {e.reason}")
+    reason = match e {
+      Interrupted(stop) => "a run was stopped: {stop.reason}"
+      TooLarge(run) => "there isn't the memory for {size_text(run.setup)}"
+    }
+
+    return report_error(3, "no grade, since {reason}")
   }
 
   output = match result {

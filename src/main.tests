@@ -67,15 +67,3 @@ test "a report that can't be printed isn't a pass" with scenarios {
     expect process.wait_for_exit(1h) == 3
   })
 }
-
-type Bits = Int where 0 <= it <= 56
-
-test "a run that no machine could hold gets no grade" (threads: Bits, calls: Bits) with scenarios {
-  // There are at least 2^40 calls in all, however they're divided among the threads.
-  text = "threads {1 << threads}\ncaps 1\ncalls {1 << max(calls, 40 - threads)}"
-  with_tool(() => {
-    result = run_command("-", input: text)
-    expect result.exit_code == 3 and result.stdout == ""
-    expect result.stderr.starts_with("sigstress: no grade, since there isn't the memory for ")
-  })
-}

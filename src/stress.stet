@@ -44,7 +44,20 @@ pub data Run { record: Record, crash: Crash? }
 // memory.
 pub data Interrupted { reason: tasks.StopReason }
 
+// The grader hasn't the memory for this run's calls.
+pub data TooLarge { setup: Setup }
+
+// A call takes more than this, so no run that would have fitted is refused.
+const least_bytes_per_call = 200
+
+fn has_room_for_calls(setup: Setup) -> Bool {
+  bytes =
+    setup.threads.checked_mul(setup.calls)?.checked_mul(least_bytes_per_call) else return false
+  runtime.reserve(Size.of(bytes) else return false, is_lasting: false) is not none
+}
+
 pub fn run(module: any Subsystem, setup: Setup, patience: Patience = Patience {}) -> Run {
+  if not has_room_for_calls(setup) { fail TooLarge { setup } }
   first = run_once(module, setup, patience)
   if not first.is_out_of_memory() { return first }
 

@@ -35,3 +35,16 @@ printf 'threads 16\ncaps 3000\ncalls 1500\nseeds 10\n' |
   STET_MEMORY=48M "$PROGRAM" - --flaw wasted-slot > out 2> err || code=$?
 test "$code" = 3
 grep -q 'no grade, since a run was stopped: the work ran out of memory' err
+
+# A run of 2^40 calls or more fits no machine, however they're divided among the threads.
+for threads in $(seq 0 8 56); do
+  for calls in $(seq 0 8 56); do
+    [ $((threads + calls)) -ge 40 ] || continue
+    code=0
+    printf 'threads %s\ncaps 1\ncalls %s\n' $((1 << threads)) $((1 << calls)) |
+      STET_MEMORY=1G "$PROGRAM" - > out 2> err || code=$?
+    test "$code" = 3
+    test ! -s out
+    grep -q "no grade, since there isn't the memory for" err
+  done
+done
