@@ -31,4 +31,9 @@ expect_reported() {
   fi
 }
 
+# Neither the number of threads nor the pace of their steps may put the report off.
+expect_reported 1 0
+expect_reported 10000 0
+expect_reported 64 50000
 expect_reported 1 5000000
+expect_reported 3 100000000
