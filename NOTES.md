@@ -31,8 +31,8 @@
 - A queued signal's bit is in the pending mask while the queue holds a posting of it.
 - Every signal can be blocked, and a blocked signal can still be posted. A thread starts with none
   pending and none blocked, and may post to itself.
-- A module counts as hung once it uses 2 s of CPU time between two kernel calls, or once the run
-  takes 100,000 steps for each thread without any call returning.
+- A module counts as hung once it uses 2 s of CPU time between two kernel calls, or once no call
+  has returned for 100,000 steps for each thread, or for 5 s of CPU time and 1 ms for each thread.
 - A module fails if it holds more than 64 MB, plus 32 KB for each thread and 1 KB for each call in
   the run. If the grader itself hasn't room for three times that, it can't tell whose fault a lack
   of memory is, and gives no grade.

@@ -3,12 +3,20 @@
 // Each thread is a task, but only the one whose turn it is ever gets past a wait. So the order in
 // which the runtime wakes tasks has no effect, and a run can be repeated exactly.
 import random
+import runtime
 import tasks
 import ./signals { Thread }
 
 // The judge's work doubles with each call that overlaps on one receiver, so further callers wait
 // to begin. Any number of calls may be under way on different receivers.
 pub const max_overlap = 8
+
+// The CPU time that this many threads may use without any call returning. The limit on steps comes
+// first unless the steps are slow or the threads are many, and then it could take hours.
+fn longest_stall(threads: Size) -> Duration { 5s + 1ms * threads }
+
+// How many steps pass between readings of the CPU clock, each of which visits every thread.
+fn steps_per_reading(threads: Size) -> Int { 4 + threads / 16 }
 
 // Something that only so many threads may be inside at once. Each receiver has one of each.
 pub type Gate = lock(Thread) | calls(Thread)
@@ -57,9 +65,12 @@ pub type Schedule {
   // How many steps the threads may take, between them, without any call returning.
   patience: Int,
   idle_steps: Int = 0,
+  // The CPU clock's first reading during those steps, in microseconds.
+  idle_since: Int = 0,
   steps_left: Int = 0,
   current: Thread = 0,
   ready: List<Thread> = [],
+  threads: Size = 0,
   unfinished: Int = 0,
   crowds: Map<Gate, Crowd> = Map(),
   locks_held: Map<Thread, List<Thread>> = Map(),
@@ -141,13 +152,14 @@ fn Schedule.halt(edit self, fault: Fault) { @first_fault = @first_fault else fau
 
 fn Schedule.start(edit self, count: Size) {
   @ready = List.filled_by(count, thread => thread)
+  @threads = count
   @unfinished = count
   @switch()
 }
 
 fn Schedule.step(edit self) {
   @idle_steps += 1
-  if @idle_steps > @patience { @halt(:livelock) }
+  if @idle_steps > @patience or @has_stalled() { @halt(:livelock) }
   if @first_fault is not none { return }
 
   @steps_left -= 1
@@ -155,6 +167,14 @@ fn Schedule.step(edit self) {
     @ready.push(@current)
     @switch()
   }
+}
+
+fn Schedule.has_stalled(edit self) -> Bool {
+  interval = steps_per_reading(@threads)
+  if @idle_steps % interval != 0 { return false }
+  now = runtime.read(:cpu_micros) else return false  // A simulated test has no CPU clock.
+  if @idle_steps == interval { @idle_since = now }
+  now - @idle_since > longest_stall(@threads).micros()
 }
 
 // Notes that a call has returned.

@@ -5,6 +5,10 @@ set -e
 printf 'threads 10000\ncaps 8\ncalls 20\nseeds 1\n' | "$PROGRAM" - > out
 grep -q '^PASSED: 1 run' out
 
+# This takes a few seconds, unless each step's work grows with the number of threads.
+printf 'threads 100000\ncaps 1\ncalls 1\nseeds 1\n' | timeout 60 "$PROGRAM" - > out
+grep -q '^PASSED: 1 run' out
+
 # One thread never has to switch, and a long run of it mustn't be taken for an endless loop.
 printf 'threads 1\ncaps 1000000\ncalls 200000\nseeds 2-3\n' | "$PROGRAM" - > out
 grep -q '^PASSED: 2 runs' out
