@@ -2,19 +2,33 @@
 import sim
 import ./kernel
 import ./reference { Reference }
+import ./report
 import ./signals { Delivery, Mask, Ordinary, Posting, Thread }
-import ./stress { Setup }
+import ./stress { Patience, Setup }
 import ./subsystem { Subsystem }
+import ./verdict
 
-// Releases the lock when it's dropped, as a careful student would have it.
-unique type Guard { thread: Thread } cleanup release(thread)
+type Mistake = panics | computes_forever | locks_twice | reads_missing_thread
+type Cleanup = nothing | unlocks | locks | overfills | reads_missing_thread | panics
 
-fn release(thread: Thread) {
-  kernel.unlock(thread) catch _ {}
+unique type Guard { thread: Thread, action: Cleanup } cleanup clean_up(thread, action)
+
+fn clean_up(thread: Thread, action: Cleanup) {
+  match action {
+    :nothing => {}
+    :unlocks => kernel.unlock(thread) catch _ {}
+    :locks => kernel.lock(thread) catch _ {}
+    :overfills => for _ in 0..20 {
+      kernel.enqueue(thread, Posting { signal: 32, sender: thread, payload: 0 }) catch _ {}
+    }
+    :reads_missing_thread => _ = kernel.pending(77) catch _ {}
+    :panics => panic("the cleanup's own")
+  }
 }
 
-// It's the reference module, but it holds a lock as it delivers, and thread 1 panics there.
-data Guarded {}
+// It's the reference module, but it holds a lock as it delivers, and thread 1 makes a mistake
+// there. The cleanup only runs in calls that don't return.
+data Guarded { mistake: Mistake, action: Cleanup }
 
 Guarded is Subsystem {
   fn post(self, receiver: Thread, signal: Ordinary) { Reference {}.post(receiver, signal) }
@@ -31,14 +45,47 @@ Guarded is Subsystem {
 
   fn deliver(self, thread: Thread) -> Delivery? {
     kernel.lock(thread)
-    _guard = Guard { thread }
-    if thread == 1 { panic("not written yet") }
-    Reference {}.deliver(thread)
+    guard = Guard { thread, action: @action }
+    if thread == 1 { make(@mistake, thread) }
+    delivery = Reference {}.deliver(thread)
+    kernel.unlock(thread)
+    guard.cancel_cleanup()
+    delivery
+  }
+}
+
+fn make(mistake: Mistake, thread: Thread) {
+  match mistake {
+    :panics => panic("not written yet")
+    :computes_forever => {
+      var odd: u64 = 1
+      while odd != 0 { odd = odd *% 3 +% 2 }
+    }
+    :locks_twice => kernel.lock(thread)
+    :reads_missing_thread => _ = kernel.pending(99)
   }
 }
 
 test "the thread that panics is blamed, though its lock is released afterward" {
   sim.allow_panics(1)
-  run = stress.run(Guarded {}, Setup { threads: 3, cap: 1, calls: 5, seed: each(0..10) })
+  module = Guarded { mistake: :panics, action: :unlocks }
+  run = stress.run(module, Setup { threads: 3, cap: 1, calls: 5, seed: each(0..10) })
   expect run.crash?.thread == 1
+}
+
+fn report_on(module: Guarded, seed: stress.Seed) -> Text {
+  setup = Setup { threads: 3, cap: 1, calls: 5, seed }
+  run = stress.run(module, setup, Patience { cpu: 50ms })
+  problem = verdict.find_problem(setup.cap, run) else panic("thread 1 takes a delivery")
+  report.failure(setup, run.record, problem)
+}
+
+test "cleanups make no difference to the report" (
+  mistake: Mistake,
+  action: Cleanup,
+  seed: stress.Seed,
+) {
+  sim.allow_panics(10)
+  expect report_on(Guarded { mistake, action }, seed)
+    == report_on(Guarded { mistake, action: :nothing }, seed)
 }
