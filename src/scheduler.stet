@@ -88,13 +88,19 @@ pub fn Schedule.new(take rng: random.Rng, patience: Int) -> Schedule {
   Schedule { rng, longest_turn, patience }
 }
 
+// Marks the tasks that are simulated threads. After a panic or a limit has stopped those, the
+// runtime runs a module's cleanups in another task, which mustn't change the run any more.
+const thread_tag = 1
+
+fn is_over() -> Bool { Turns.fault() is not none or runtime.source() != thread_tag }
+
 // Runs `work` on each thread, and returns once all have ended.
 pub fn run_threads(count: Size, work: concurrent fn(Thread) fails Halted) {
   if count == 0 { return }
   Turns.start(count)
   tasks.each_index(count, thread => {
     wait_for_turn(thread)
-    work(thread)
+    runtime.with_source(thread_tag, () => work(thread))
     Turns.finish()
   })
 }
@@ -104,7 +110,7 @@ pub fn preempt() {
   // A limit on CPU time has to be able to tell a long turn from a loop that takes no steps. A
   // halted run doesn't yield, so that the limit also stops a module that catches the halt and
   // loops.
-  if Turns.fault() is not none or not tasks.yield_now() { fail Halted {} }
+  if is_over() or not tasks.yield_now() { fail Halted {} }
   thread = Turns.running()
   Turns.step()
   wait_for_turn(thread)
@@ -118,7 +124,7 @@ pub fn enter(gate: Gate) {
 }
 
 pub fn halt(fault: Fault) -> never {
-  Turns.halt(fault)
+  if not is_over() { Turns.halt(fault) }
   fail Halted {}
 }
 

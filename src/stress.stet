@@ -96,7 +96,7 @@ fn contain(limits: tasks.Limits, work: concurrent fn() fails Halted) -> Cause? {
     return match failure {
       Halted(_) => :fault(Turns.fault() else fail Interrupted { reason: :canceled })
       tasks.StopReport(report) => match report.reason {
-        :panic => :panic(runtime.last_stop() else panic("the run was just stopped"))
+        :panic => unless_halted(:panic(runtime.last_stop() else panic("the run was just stopped")))
         :cpu => unless_halted(:busy_loop)
         :memory => unless_halted(:out_of_memory)
         :canceled | :shutdown => fail Interrupted { reason: report.reason }
@@ -107,7 +107,7 @@ fn contain(limits: tasks.Limits, work: concurrent fn() fails Halted) -> Cause? {
   none
 }
 
-// A module that catches its halt and runs away is reported for what halted it.
+// A module that panics or runs away after its halt is reported for what halted it.
 fn unless_halted(cause: Cause) -> Cause {
   if Turns.fault() is some(fault) { :fault(fault) } else { cause }
 }
