@@ -15,6 +15,7 @@ pub type Flaw =
   | clears_bit_early  // clears a queued signal's bit while more of it is waiting
   | highest_first     // delivers the highest-numbered signal
   | newest_first      // delivers the latest posting of a queued signal
+  | payload_order     // takes a sender's payloads for sequence numbers, and delivers by those
   | ignores_blocked   // delivers signals that are blocked
 
 pub data Flawed { flaw: Flaw }
@@ -83,9 +84,20 @@ fn Flawed.take_next(self, thread: Thread) -> Delivery? {
 
   slot = if @flaw is :newest_first {
     queue.find_last_where(posting => posting.signal == signal)
+  } else if @flaw is :payload_order {
+    queue.find_where(posting => posting.signal == signal and not follows_another(queue, posting))
   } else {
     queue.find_where(posting => posting.signal == signal)
   }
 
   :queued(kernel.dequeue(thread, try slot))
+}
+
+// Compares payloads as sequence numbers that wrap.
+fn follows_another(queue: [Posting], posting: Posting) -> Bool {
+  queue.any(other => {
+    other.signal == posting.signal
+      and other.sender == posting.sender
+      and 0 < posting.payload -% other.payload < 128
+  })
 }

@@ -27,7 +27,7 @@ expect_text out 'PASSED: 500 runs'
 
 # Each flaw is found, and the plan in its report repeats that report.
 for flaw in unlocked-post unlocked-deliver early-cap-check wasted-slot refusal-sets-bit \
-  drops-fifth merges-equal clears-bit-early highest-first newest-first ignores-blocked; do
+  drops-fifth merges-equal clears-bit-early highest-first newest-first payload-order ignores-blocked; do
   expect_exit 1 "$PROGRAM" plan --flaw "$flaw"
   expect_text out 'FAILED: no sequential order explains'
   mv out first
