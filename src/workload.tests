@@ -44,3 +44,17 @@ test "some senders post the same signal and payload to one receiver many times o
 
   expect most >= 8
 }
+
+test "a sender's payloads go up and down by all sorts of amounts, and so don't give their order" {
+  var sixteenths = Set<u8>()
+  for seed in 0..100 {
+    var rng = random.new(seed)
+    payloads = scripts(edit rng, 1, 50)[0].filter_map(action => {
+      if action.request is :post_queued(posting) { posting.payload } else { none }
+    })
+
+    for i in 1..payloads.size { sixteenths.add((payloads[i] -% payloads[i - 1]) / 16) }
+  }
+
+  expect sixteenths.size == 16
+}
