@@ -25,9 +25,9 @@ this:
     FAILED: no sequential order explains these calls on thread 0's signals.
 
        began  ended  thread  call                      answer
-    >  1      5      0       post 32 with payload 104  accepted
-       2      3      1       post 32 with payload 23   accepted
-       4      8      1       post 32 with payload 24   full
+    >  1      5      0       post 32 with payload 238  accepted
+       2      3      1       post 32 with payload 57   accepted
+       4      8      1       post 32 with payload 72   full
 
     No order gets past the call that's marked with >. One order reaches it with
     {32} pending, {} blocked and 1 of 1 queued,

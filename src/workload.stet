@@ -71,7 +71,6 @@ fn pick<T: Copy>(edit rng: Rng, items: [T]) -> T { items[rng.below(items.size)] 
 fn Style.script(self, edit rng: Rng, thread: Thread, length: Size) -> List<Action> {
   var script = List<Action>()
 
-  // Payloads count up and wrap, so that a sender's postings can usually be told apart.
   var payload = u8(rng.below(256))
   for _ in 0..length {
     // An unblock is often followed by a delivery, to see that the lowest signal comes first.
@@ -81,7 +80,7 @@ fn Style.script(self, edit rng: Rng, thread: Thread, length: Size) -> List<Actio
     request: Request = match kind {
       :post => :post(pick(edit rng, @ordinary))
       :post_queued => {
-        if not @repeats_payloads or rng.below(8) == 0 { payload +%= 1 }
+        if not @repeats_payloads or rng.below(8) == 0 { payload = next_payload(payload) }
         :post_queued(Posting { signal: pick(edit rng, @queued), sender: thread, payload })
       }
       :deliver => :deliver
@@ -96,6 +95,10 @@ fn Style.script(self, edit rng: Rng, thread: Thread, length: Size) -> List<Actio
 
   script
 }
+
+// Goes through all 256 bytes before it repeats one, so that a sender's postings can usually be told
+// apart. It jumps about, so that a module can't get their order from their payloads.
+fn next_payload(payload: u8) -> u8 { payload *% 37 +% 11 }
 
 fn Style.mask(self, edit rng: Rng) -> Mask {
   if rng.below(6) == 0 { return signals.every_signal }

@@ -58,3 +58,9 @@ test "a sender's payloads go up and down by all sorts of amounts, and so don't g
 
   expect sixteenths.size == 16
 }
+
+test "no payload comes again before all the others have" {
+  var seen = Set<u8>(), payload: u8 = 0
+  while seen.add(payload) { payload = next_payload(payload) }
+  expect seen.size == 256
+}
