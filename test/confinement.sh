@@ -140,3 +140,14 @@ fn deep(n: Int) -> Int { if n < 0 { 0 } else { deep(n + 1) + deep(n + 2) } }'
 write_module '' 'if signal > 31 { panic("an atomic update of {receiver}") }'
 stet build --dev -o grader > out 2>&1 || { cat out; exit 1; }
 printf 'threads 2\ncaps 1\nseeds 1\n' | ./grader - > out || { cat out; exit 1; }
+
+# That pass has left a grader behind. README.md's recipe mustn't use it for a module that's refused.
+cp grader tmp/main
+printf 'threads 2\ncaps 1\nseeds 1\n' > course.plan
+write_module '' 'Console.print("hello")'
+sed -n '/^Copy the student/,/^To try a plan/s/^    //p' "$project/README.md" > recipe
+grep -q 'tmp/main course.plan' recipe
+if sh recipe > out 2>&1 || grep -q '^PASSED' out; then
+  echo "a module that doesn't build got a grade: $(cat out)"
+  exit 1
+fi
