@@ -8,8 +8,9 @@ the first history that no sequential order of the calls can explain.
 
 Copy the student's module over src/student.stet, which comes as a worked solution. Then:
 
-    stet build
-    tmp/main course.plan
+    stet build && tmp/main course.plan
+
+Keep the `&&`, since a build that fails leaves the previous student's grader in tmp/main.
 
 To try a plan on the course's own module, or on one with a known flaw (`--help` lists them):
 
