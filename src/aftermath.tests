@@ -26,9 +26,9 @@ fn clean_up(thread: Thread, action: Cleanup) {
   }
 }
 
-// It's the reference module, but it holds a lock as it delivers, and thread 1 makes a mistake
-// there. The cleanup only runs in calls that don't return.
-data Guarded { mistake: Mistake, action: Cleanup }
+// It's the reference module, but it holds a lock as it delivers, and thread 1 may make a mistake
+// there. A cleanup that does anything but unlock only runs in calls that don't return.
+data Guarded { mistake: Mistake?, action: Cleanup }
 
 Guarded is Subsystem {
   fn post(self, receiver: Thread, signal: Ordinary) { Reference {}.post(receiver, signal) }
@@ -46,8 +46,9 @@ Guarded is Subsystem {
   fn deliver(self, thread: Thread) -> Delivery? {
     kernel.lock(thread)
     guard = Guard { thread, action: @action }
-    if thread == 1 { make(@mistake, thread) }
+    if thread == 1 and @mistake is some(mistake) { make(mistake, thread) }
     delivery = Reference {}.deliver(thread)
+    if @action is :unlocks { return delivery }
     kernel.unlock(thread)
     guard.cancel_cleanup()
     delivery
@@ -64,6 +65,12 @@ fn make(mistake: Mistake, thread: Thread) {
     :locks_twice => kernel.lock(thread)
     :reads_missing_thread => _ = kernel.pending(99)
   }
+}
+
+test "a correct module that releases its locks by a cleanup passes" (seed: stress.Seed) {
+  module = Guarded { mistake: none, action: :unlocks }
+  run = stress.run(module, Setup { threads: 3, cap: 1, calls: 20, seed })
+  expect verdict.find_problem(1, run) is none
 }
 
 test "the thread that panics is blamed, though its lock is released afterward" {
