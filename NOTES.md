@@ -11,6 +11,13 @@
   sender's own postings, so either may, even if one posting returned before the other began.
 - **Does unblocking itself deliver?** Here it only changes the mask. The thread takes deliveries by
   a call of their own, and the next one has to be the lowest number that's then unblocked.
+- **Does the pending bit have to be exact inside a call?** Here a module is judged by its answers,
+  including the mask that it reports, so it may keep its bits as it likes. Only the cap is checked
+  in the kernel's memory itself. Checking the mask there too would fail designs that now pass.
+- **Should a slow module fail?** The spec gives no time limit. Here one passes as long as its calls
+  keep returning, even at a second each, which would take weeks on course.plan.
+- **Which caps should the course try?** course.plan stops at 8, so a module that never queues more
+  than 8 postings passes it. A larger cap in the plan would catch that.
 
 ## Rules that must always hold
 1. A correct module is never failed, and a history that no sequential order explains is never
@@ -41,6 +48,8 @@
   a loop inside one.
 - Of a run's problems, a crash or a hang is reported first, then the unexplained history that went
   wrong earliest, and then a queue that went over its cap.
+- A crash's report names what first ended the run. After that, every kernel call fails, even one
+  from a module's cleanup.
 - A printed history is one receiver's. Its times are ticks of a clock that all receivers share, so
   they have gaps.
 - A panic, an endless loop or a lack of memory also prints its call stack on standard error.

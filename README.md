@@ -18,9 +18,9 @@ To try a plan on the course's own module, or on one with a known flaw (`--help` 
     tmp/main course.plan --flaw early-cap-check
 
 It exits with 0 if the module passed, 1 if it failed, 2 for a wrong plan or command line, and 3 if
-it couldn't finish or print (102 if it ran out of memory). A pass is one line, which counts the
-postings that were refused: if none were, the plan never reached its caps. A failure looks like
-this:
+it couldn't finish or print (or 102, if memory ran out where it couldn't stop). A pass is one line,
+which counts the postings that were refused: if none were, the plan never reached its caps. A
+failure looks like this:
 
     $ printf 'threads 2\ncaps 1\ncalls 2\nseeds 1-5000\n' | tmp/main - --flaw early-cap-check
     FAILED: no sequential order explains these calls on thread 0's signals.
@@ -41,7 +41,8 @@ this:
     seeds 22
 
 A module also fails if it panics, deadlocks, hangs, eats memory, misuses a lock, or takes a queue
-over its cap even for a moment.
+over its cap even for a moment. One that's merely slow doesn't, and nothing limits a plan's total
+time, so grade a batch under `timeout`.
 
 ## Plans
 
@@ -52,7 +53,7 @@ over its cap even for a moment.
 
 Every combination is run in the order written, with seeds changing fastest and threads slowest. A
 run ends with each thread unblocking everything and taking what's left. course.plan's 2,400 runs
-take about 6 seconds. A run's whole history is kept in memory, at up to 700 bytes a call, and
+take about 7 seconds. A run's whole history is kept in memory, at up to 700 bytes a call, and
 judging one that fails may take over ten times that. A run that doesn't fit in the machine, or in
 STET_MEMORY if that's set, gets no grade.
 
@@ -95,10 +96,14 @@ The proofs stop there, and say nothing of a judge that panics or never finishes.
 - The reference module and the worked solution pass on generated runs, by the grader and by an
   independent checker. Their caps and queued pending bits are checked at every simulated step, and
   the reference's ordinary bits after every call. A correct module of another design passes too.
-- Runs include equal postings, and every ordinary or every queued signal pending at once. Each
-  sample flaw is found, and a run repeats exactly from its plan.
-- A module that crashes, hangs, eats memory or floods the queues is reported. One that prints,
-  exits, borrows the course's module or goes round the kernel doesn't build (test/confinement.sh).
+- Runs include equal postings, payloads in no order, and every ordinary or every queued signal
+  pending at once. Each sample flaw is found, and a run repeats exactly from its plan.
+- A module that crashes, hangs, eats memory or floods the queues is reported, and its cleanups don't
+  change the report. One that prints, exits, borrows the course's module, goes round the kernel or
+  provides one of the grader's ports doesn't build (test/confinement.sh).
+- An `atomic` block is found in a module's source exactly when it has one. The libraries that it
+  imports aren't searched.
+- A run that doesn't fit in memory gets no grade.
 
 These are **checked at run time**, on each run: the cap at every `enqueue`, the use of locks, and the
 limits on a module's steps, time and memory.
