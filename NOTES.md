@@ -1,23 +1,9 @@
 # Notes
 
 ## Open questions about the spec
-- **What is "the student's module"?** The spec gives no language or interface. Here it's one Stet
-  file, src/student.stet, which is built into the grader and keeps its state in the simulated
-  kernel's memory. That lets the grader preempt it at every access, and repeat a run exactly.
-- **A sender posts queued signal 40 and then 35. Which arrives first?** "Lowest number first" says
-  35, and "each sender's order" says 40. Here 35 does, as in POSIX: a sender's order holds among its
-  postings of the same number.
-- **Two senders post the same queued number. Which arrives first?** The spec orders only each
-  sender's own postings, so either may, even if one posting returned before the other began.
-- **Does unblocking itself deliver?** Here it only changes the mask. The thread takes deliveries by
-  a call of their own, and the next one has to be the lowest number that's then unblocked.
-- **Does the pending bit have to be exact inside a call?** Here a module is judged by its answers,
-  including the mask that it reports, so it may keep its bits as it likes. Only the cap is checked
-  in the kernel's memory itself. Checking the mask there too would fail designs that now pass.
-- **Should a slow module fail?** The spec gives no time limit. Here one passes as long as its calls
-  keep returning, even at a second each, which would take weeks on course.plan.
-- **Which caps should the course try?** course.plan stops at 8, so a module that never queues more
-  than 8 postings passes it. A larger cap in the plan would catch that.
+- **What if a trial of `--shrink` doesn't fit in the grader's own memory?** The grade mustn't change,
+  so shrinking stops early there too. The report is still true, but a machine with more memory may
+  shrink it further. The same goes for a trial that's on the edge of a limit on CPU time.
 
 ## Rules that must always hold
 1. A correct module is never failed, and a history that no sequential order explains is never
@@ -29,11 +15,31 @@
 4. A delivery takes the lowest-numbered signal that's pending and unblocked.
 5. A sender's postings of a queued signal each arrive once, with their payloads, in the order in
    which it posted them.
-6. The same thread count, cap, number of calls and seed give the same history, so a student can
-   repeat a failure.
+6. The same thread count, cap, seed and calls, whether drawn or written, give the same history, so a
+   student can repeat a failure.
 7. A module that crashes, hangs or eats memory gets a report. It doesn't take the grader with it.
+8. A shrunk report is true: its plan, run without `--shrink`, prints that same report but for the
+   last line.
+9. `--shrink` never changes a grade or an exit code, and the same plan and seeds always shrink to
+   the same report.
+10. Shrinking only leaves calls out, and keeps at least one. The thread count, the cap and each
+    thread's order stay.
+11. A plan without call lines, run without `--shrink`, prints exactly what it did before there were
+    scenarios.
 
 ## Other rules
+- The student's module is one Stet file, src/student.stet, which is built into the grader and keeps
+  its state in the simulated kernel's memory.
+- A sender's order holds among its postings of the same number. If it posts 40 and then 35, 35
+  arrives first, as in POSIX.
+- If two senders post the same queued number, either may arrive first, even if one posting returned
+  before the other began.
+- Unblocking only changes the mask. A thread takes deliveries by a call of their own.
+- A module is judged by its answers, so it may keep its pending bits as it likes inside a call. Only
+  the cap is checked in the kernel's memory itself.
+- A slow module passes as long as its calls keep returning, since a grade shouldn't depend on the
+  machine.
+- The course's plan tries a cap of 100, to catch a module whose queues only hold a few postings.
 - The cap counts a receiver's queued postings of all numbers together, and no ordinary signal.
 - A queued signal's bit is in the pending mask while the queue holds a posting of it.
 - Every signal can be blocked, and a blocked signal can still be posted. A thread starts with none
@@ -54,3 +60,11 @@
   they have gaps.
 - A panic, an endless loop or a lack of memory also prints its call stack on standard error.
 - A payload is one byte.
+- A plan's line is a call if it begins with a number and a colon. Spaces around the colon and inside
+  a mask's braces don't matter. A mask may repeat a signal, but a range can't run backward.
+- A scenario with a `calls` line is refused with that line's number.
+- Two panics fail the same way if they're at the same line of the same file. Two misuses of the
+  kernel do if they're of the same kind, whichever threads or slots they name. A run fails in just
+  one way, which is the one that its report gives.
+- A call that never returned counts among the calls that shrinking's trials have made.
+- If shrinking stops early before it has left anything out, the last line is `# Not shrunk.`
