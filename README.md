@@ -52,8 +52,8 @@ time, so grade a batch under `timeout`.
     calls 50         # calls by each thread in a run; 50 if it's left out
 
 Every combination is run in the order written, with seeds changing fastest and threads slowest. A
-run ends with each thread unblocking everything and taking what's left. course.plan's 2,400 runs
-take about 7 seconds. A run's whole history is kept in memory, at up to 700 bytes a call, and
+run ends with each thread unblocking everything and taking what's left. course.plan's 3,000 runs
+take about 9 seconds. A run's whole history is kept in memory, at up to 700 bytes a call, and
 judging one that fails may take over ten times that. A run that doesn't fit in the machine, or in
 STET_MEMORY if that's set, gets no grade.
 
