@@ -19,6 +19,36 @@ test "a correct module passes every run of the plan" with scenarios {
   })
 }
 
+// A report from an earlier version has to repeat, so a seed's calls and schedule mustn't change.
+test "a plan without call lines prints what it always has" with scenarios {
+  with_tool(() => {
+    expect run_command("plan").stdout
+      == "PASSED: 20 runs, 958 calls, 119 postings refused at a cap.\n"
+    expect run_command(
+      "- --flaw early-cap-check",
+      input: "threads 2\ncaps 1\ncalls 2\nseeds 1-5000",
+    ).stdout == """
+      FAILED: no sequential order explains these calls on thread 0's signals.
+
+         began  ended  thread  call                      answer
+      >  1      5      0       post 32 with payload 238  accepted
+         2      3      1       post 32 with payload 57   accepted
+         4      8      1       post 32 with payload 72   full
+
+      No order gets past the call that's marked with >. One order reaches it with
+      \{32} pending, \{} blocked and 1 of 1 queued,
+      and then the answer should be: full.
+
+      This plan repeats the run:
+      threads 2
+      caps 1
+      calls 2
+      seeds 22
+
+      """
+  })
+}
+
 test "the plan at the end of a report repeats that report" with scenarios {
   with_tool(() => {
     first = run_command("- --flaw unlocked-post", input: "threads 3\ncaps 2\nseeds 1-50")
