@@ -1,11 +1,11 @@
 // Tells a student what went wrong in a run, and how to repeat it.
 import unicode
-import ./calls { Answer, Call, Request }
+import ./calls { Answer, Call, request_text }
 import ./history { OpenCall, Overflow, Record }
 import ./judge { Objection, Unexplained }
 import ./plan
 import ./scheduler { Fault }
-import ./signals { Mask, Posting, Thread }
+import ./signals { Posting, Thread, mask_text }
 import ./stress { Crash, Setup }
 import ./verdict { Problem }
 
@@ -107,15 +107,6 @@ fn table_of(history: [Call], marked: Call? = none) -> Text {
   unicode.format_table(rows, alignments: [])
 }
 
-table request_text(request: Request) -> Text {
-  :post(signal)         => "post {signal}"
-  :post_queued(posting) => "post {posting.signal} with payload {posting.payload}"
-  :block(mask)          => "block {mask_text(mask)}"
-  :unblock(mask)        => "unblock {mask_text(mask)}"
-  :deliver              => "deliver"
-  :read_pending         => "read pending"
-}
-
 table answer_text(answer: Answer) -> Text {
   :done                         => "done"
   :accepted                     => "accepted"
@@ -135,15 +126,4 @@ table objection_text(objection: Objection) -> Text {
 
 fn posting_text(posting: Posting) -> Text {
   "{posting.signal} with payload {posting.payload} from thread {posting.sender}"
-}
-
-// Shows bit 0 too, in case a module sets it.
-fn mask_text(mask: Mask) -> Text {
-  if mask == signals.every_signal { return "\{1-63}" }
-  var numbers = List<Text>()
-  for number in 0..64 {
-    if ((mask >> number) & 1) == 1 { numbers.push("{number}") }
-  }
-
-  "\{{numbers.join(" ")}}"
 }

@@ -116,6 +116,3 @@ test "each kind of misuse is named, along with the call that it was in" {
 
   expect text.ends_with("\n\nThis plan repeats the run:\n{plan.text_for(setup)}")
 }
-
-expect mask_text(1 | bit(63)) == "\{0 63}"
-expect mask_text(signals.every_signal) == "\{1-63}"

@@ -41,3 +41,14 @@ expect lowest(1) is none
 expect lowest(bit(63)) == 63
 expect lowest(bit(40) | bit(31) | bit(32)) == 31
 expect lowest(every_signal) == 1
+
+// Shows bit 0 too, in case a module sets it.
+pub fn mask_text(mask: Mask) -> Text {
+  if mask == every_signal { return "\{1-63}" }
+  var numbers = List<Text>()
+  for number in 0..64 {
+    if ((mask >> number) & 1) == 1 { numbers.push("{number}") }
+  }
+
+  "\{{numbers.join(" ")}}"
+}
