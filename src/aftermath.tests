@@ -69,19 +69,19 @@ fn make(mistake: Mistake, thread: Thread) {
 
 test "a correct module that releases its locks by a cleanup passes" (seed: stress.Seed) {
   module = Guarded { mistake: none, action: :unlocks }
-  run = stress.run(module, Setup { threads: 3, cap: 1, calls: 20, seed })
+  run = stress.run(module, Setup { threads: 3, cap: 1, calls: :drawn(20), seed })
   expect verdict.find_problem(1, run) is none
 }
 
 test "the thread that panics is blamed, though its lock is released afterward" {
   sim.allow_panics(1)
   module = Guarded { mistake: :panics, action: :unlocks }
-  run = stress.run(module, Setup { threads: 3, cap: 1, calls: 5, seed: each(0..10) })
+  run = stress.run(module, Setup { threads: 3, cap: 1, calls: :drawn(5), seed: each(0..10) })
   expect run.crash?.thread == 1
 }
 
 fn report_on(module: Guarded, seed: stress.Seed) -> Text {
-  setup = Setup { threads: 3, cap: 1, calls: 5, seed }
+  setup = Setup { threads: 3, cap: 1, calls: :drawn(5), seed }
   run = stress.run(module, setup, Patience { cpu: 50ms })
   problem = verdict.find_problem(setup.cap, run) else panic("thread 1 takes a delivery")
   report.failure(setup, run.record, problem)

@@ -64,7 +64,7 @@ type Pieces = Int where 1 <= it <= 200
 
 fn cause_of_crash(store: Store, pieces: Pieces, bytes: Size) -> stress.Cause? {
   module = Hoarding { store, pieces, piece_size: bytes / pieces }
-  setup = Setup { threads: 1, cap: 0, calls: 1, seed: 0 }
+  setup = Setup { threads: 1, cap: 0, calls: :drawn(1), seed: 0 }
   stress.run(module, setup, Patience { memory: limit }).crash?.cause
 }
 

@@ -50,7 +50,12 @@ fn report_error(exit_code: u8, message: Str) -> u8 {
 }
 
 fn size_text(setup: Setup) -> Text {
-  "{setup.threads.with_noun("thread", "threads")} with {setup.calls.with_noun("call", "calls")} each"
+  calls = match setup.calls {
+    :drawn(count) => "{count.with_noun("call", "calls")} each"
+    :written(lines) => "{lines.size.with_noun("call", "calls")} in all"
+  }
+
+  "{setup.threads.with_noun("thread", "threads")} with {calls}"
 }
 
 fn main() -> u8 {

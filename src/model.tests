@@ -82,14 +82,14 @@ test "the judge blames the same call as trying every order does" (
   cap: SmallCap,
   seed: stress.Seed,
 ) {
-  run = stress.run(Flawed { flaw }, Setup { threads: 3, cap, calls: 6, seed })
+  run = stress.run(Flawed { flaw }, Setup { threads: 3, cap, calls: :drawn(6), seed })
   for history in run.record.histories { expect_agreement(cap, history) }
 }
 
 // Swapping two answers makes histories that are nearly right, and that no sample module gives.
 test "they also agree when two answers are swapped" (cap: SmallCap, seed: stress.Seed) {
   var rng = random.new(seed)
-  run = stress.run(Student {}, Setup { threads: 3, cap, calls: 6, seed })
+  run = stress.run(Student {}, Setup { threads: 3, cap, calls: :drawn(6), seed })
   for history in run.record.histories {
     var changed = copy history
     (a, b) = (rng.below(history.size), rng.below(history.size))
@@ -103,7 +103,7 @@ test "they also agree when two answers are swapped" (cap: SmallCap, seed: stress
 test "they also agree on crowded histories, whether or not the cap is the right one" {
   (cap, judged_cap) = each((1, 1), (2, 2), (1, 2), (2, 1), (3, 2))
   for seed in 0..60 {
-    run = stress.run(Student {}, Setup { threads: 5, cap, calls: 2, seed })
+    run = stress.run(Student {}, Setup { threads: 5, cap, calls: :drawn(2), seed })
     for history in run.record.histories { expect_agreement(judged_cap, history) }
   }
 }

@@ -1,5 +1,5 @@
 // Reads a plan: the thread counts, caps and seeds to try.
-import ./stress { Count, Setup }
+import ./stress { Calls, Setup }
 
 const default_calls = 50
 
@@ -10,7 +10,7 @@ const fresh_seed_count = 100
 // many.
 pub data Span { low: Int, high: Int } where 0 <= low <= high
 
-pub data Plan { threads: List<Span>, caps: List<Span>, seeds: List<Span>, calls: Count }
+pub data Plan { threads: List<Span>, caps: List<Span>, seeds: List<Span>, calls: Calls }
 
 table Key | least: Int | most: Int {
   threads | 1          | Size.largest()
@@ -35,7 +35,7 @@ pub fn parse(text: Str, fresh_seed: u32) -> Plan {
     threads: given.get(:threads) else fail InvalidPlan { message: "it needs a threads line" },
     caps: given.get(:caps) else fail InvalidPlan { message: "it needs a caps line" },
     seeds: given.swap_remove(:seeds) else [fresh],
-    calls: if given.get(:calls) is some([only]) { only.low } else { default_calls },
+    calls: :drawn(if given.get(:calls) is some([only]) { only.low } else { default_calls }),
   }
 }
 
@@ -93,5 +93,12 @@ fn each_number<E>(spans: [Span], visit: fn(Int) fails E) {
 
 // Returns a plan that has only this run.
 pub fn text_for(setup: Setup) -> Text {
-  "threads {setup.threads}\ncaps {setup.cap}\ncalls {setup.calls}\nseeds {setup.seed}\n"
+  machine = "threads {setup.threads}\ncaps {setup.cap}\n"
+  match setup.calls {
+    :drawn(count) => "{machine}calls {count}\nseeds {setup.seed}\n"
+    :written(lines) => {
+      texts = lines.sorted_by(line => line.caller).map(line => "{line.text()}\n")
+      "{machine}seeds {setup.seed}\n{texts.join("")}"
+    }
+  }
 }

@@ -13,7 +13,7 @@ test "a plan is every combination, in the order written" {
   all = setups("# a comment\r\n\nseeds 7-8\n  threads\t4 2  # two counts\ncaps 0 3\n")
   expect all.map(setup => (setup.threads, setup.cap, setup.seed))
     == [(4, 0, 7), (4, 0, 8), (4, 3, 7), (4, 3, 8), (2, 0, 7), (2, 0, 8), (2, 3, 7), (2, 3, 8)]
-  expect all.all(setup => setup.calls == 50)
+  expect all.all(setup => setup.calls == :drawn(50))
 }
 
 test "a plan without seeds gets 100 fresh ones" {
@@ -24,7 +24,13 @@ test "a range may end at the largest seed" {
   expect setups("threads 1\ncaps 0\nseeds 9223372036854775806-9223372036854775807").size == 2
 }
 
-test "the plan that's printed for a run gives just that run" (setup: Setup) {
+test "the plan that's printed for a run gives just that run" (
+  threads: stress.Count,
+  cap: Size,
+  count: stress.Count,
+  seed: stress.Seed,
+) {
+  setup = Setup { threads, cap, calls: :drawn(count), seed }
   expect setups(text_for(setup)) == [setup]
 }
 

@@ -3,7 +3,7 @@ import ./misuse { Misuse, run_with }
 import ./signals { bit }
 import ./stress { Run }
 
-const setup = Setup { threads: 1, cap: 0, calls: 1, seed: 3 }
+const setup = Setup { threads: 1, cap: 0, calls: :drawn(1), seed: 3 }
 
 fn report_on(run: Run) -> Text {
   failure(setup, run.record, verdict.find_problem(setup.cap, run) else panic("the run passed"))

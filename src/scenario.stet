@@ -1,6 +1,7 @@
 // The lines of a plan that write out its calls, such as "0: post 5 to 1".
 import ./calls { Request, request_text }
 import ./signals { Mask, Posting, Signal, Thread }
+import ./workload { Action }
 
 pub data CallLine { caller: Thread, receiver: Thread, request: Request }
 
@@ -83,4 +84,14 @@ fn is_number(word: Str) -> Bool {
 pub fn CallLine.text(self) -> Text {
   target = if @request.is_posting() { " to {@receiver}" } else { "" }
   "{@caller}: {request_text(@request)}{target}"
+}
+
+// Returns each thread's own calls, in the order written.
+pub fn scripts(threads: Size, lines: [CallLine]) -> List<List<Action>> {
+  var all = List.filled(threads, List<Action>())
+  for line in lines {
+    all[line.caller].push(Action { receiver: line.receiver, request: line.request })
+  }
+
+  all
 }

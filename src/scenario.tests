@@ -88,3 +88,11 @@ test "a call reads back as it was written" (caller: Thread, other: Thread, reque
   line = possible_call(caller, other, request)
   expect parse_line(line.text()) == line
 }
+
+// Makes at least one call, among this many threads.
+pub fn possible_calls(threads: Size, values: [(u8, u8, Request)]) -> List<CallLine> {
+  if values.is_empty() { return [possible_call(0, 0, :deliver)] }
+  values.map(((caller, other, request)) => {
+    possible_call(Int(caller) % threads, Int(other) % threads, request)
+  })
+}

@@ -5,6 +5,7 @@ import tasks
 import ./calls { Answer, Request }
 import ./history { History, Record }
 import ./memory { Memory }
+import ./scenario { CallLine }
 import ./scheduler { Fault, Halted, Turns }
 import ./signals { Thread }
 import ./subsystem { Subsystem }
@@ -13,8 +14,33 @@ import ./workload { Action }
 pub type Count = Size where it >= 1
 pub type Seed = Int where it >= 0
 
-// All that decides a run. Each thread makes `calls` calls, before the last ones that drain it.
-pub data Setup { threads: Count, cap: Size, calls: Count, seed: Seed }
+// The calls that the threads make, before the last ones that drain them.
+pub type Calls =
+  | drawn(Count)             // Each thread makes this many, which the seed decides.
+  | written(List<CallLine>)  // Each makes its own of these, in order. They name no missing thread.
+
+// All that decides a run.
+pub data Setup { threads: Count, cap: Size, calls: Calls, seed: Seed }
+
+// Counts all threads' calls, but not those that drain them.
+fn Setup.call_count(self) -> Size {
+  match @calls {
+    :drawn(count) => @threads * count
+    :written(lines) => lines.size
+  }
+}
+
+// Returns each thread's calls, and the random numbers for their schedule.
+fn Setup.prepare(self) -> (List<List<Action>>, random.Rng) {
+  // The cap and the thread count are mixed in, so that one seed doesn't try one workload on all.
+  var rng = random.stream(random.stream(@seed, @threads).next(), @cap)
+  scripts = match @calls {
+    :drawn(count) => workload.scripts(edit rng, @threads, count)
+    :written(lines) => scenario.scripts(@threads, lines)
+  }
+
+  (scripts, rng)
+}
 
 // When a module counts as running away. Each is far beyond what any working call needs.
 pub data Patience {
@@ -31,7 +57,7 @@ pub data Patience {
 // A thread's stack counts against the limit too, and so do copies of a queue, which grow with the
 // number of calls.
 fn Patience.memory_limit(self, setup: Setup) -> Size {
-  @memory + setup.threads * ((32 << 10) + setup.calls * (1 << 10))
+  @memory + setup.threads * (32 << 10) + setup.call_count() * (1 << 10)
 }
 
 // Why a run ended early.
@@ -51,8 +77,13 @@ pub data TooLarge { setup: Setup }
 const least_bytes_per_call = 200
 
 fn has_room_for_calls(setup: Setup) -> Bool {
-  bytes =
-    setup.threads.checked_mul(setup.calls)?.checked_mul(least_bytes_per_call) else return false
+  least_calls = match setup.calls {
+    :drawn(count) => setup.threads.checked_mul(count)
+    // A thread that has none of its own still makes those that drain it.
+    :written(lines) => setup.threads.checked_add(lines.size)
+  }
+
+  bytes = least_calls?.checked_mul(least_bytes_per_call) else return false
   runtime.reserve(Size.of(bytes) else return false, is_lasting: false) is not none
 }
 
@@ -76,11 +107,8 @@ pub fn run(module: any Subsystem, setup: Setup, patience: Patience = Patience {}
 fn Run.is_out_of_memory(self) -> Bool { @crash?.cause is some(:out_of_memory) }
 
 fn run_once(module: any Subsystem, setup: Setup, patience: Patience) -> Run {
-  // The cap and the thread count are mixed in, so that one seed doesn't try one workload on all.
-  var rng = random.stream(random.stream(setup.seed, setup.threads).next(), setup.cap)
-  scripts = workload.scripts(edit rng, setup.threads, setup.calls)
-
-  Memory.reset(setup.threads, setup.cap, room: patience.postings + setup.threads * setup.calls)
+  (scripts, rng) = setup.prepare()
+  Memory.reset(setup.threads, setup.cap, room: patience.postings + setup.call_count())
   History.reset(setup.threads)
   Turns.reset(rng, patience.steps * setup.threads)
 

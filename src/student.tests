@@ -8,7 +8,7 @@ type Few = Int where 1 <= it <= 12
 type SmallCap = Int where 0 <= it <= 5
 
 test "the worked solution passes" (threads: Few, cap: SmallCap, seed: stress.Seed) {
-  run = stress.run(Student {}, Setup { threads, cap, calls: 20, seed })
+  run = stress.run(Student {}, Setup { threads, cap, calls: :drawn(20), seed })
   expect verdict.find_problem(cap, run) is none
 }
 
@@ -27,12 +27,12 @@ fn queues_are_sound() -> Bool {
 }
 
 test "at every step, each queue is within its cap, and matches its mask unless it's locked" {
-  setup = Setup { threads: 3, cap: each(1, 2), calls: 12, seed: each(0..8) }
+  setup = Setup { threads: 3, cap: each(1, 2), calls: :drawn(12), seed: each(0..8) }
   run = always(queues_are_sound, () => stress.run(Student {}, setup))
   expect run.crash is none
 }
 
 test "it needs no room in the queues beyond what was posted" (threads: Few, seed: stress.Seed) {
-  setup = Setup { threads, cap: 1000, calls: 20, seed }
+  setup = Setup { threads, cap: 1000, calls: :drawn(20), seed }
   expect stress.run(Student {}, setup, stress.Patience { postings: 0 }).crash is none
 }

@@ -70,6 +70,6 @@ type Few = Int where 1 <= it <= 12
 
 test "a correct module of another design passes" (threads: Few, seed: stress.Seed) {
   cap = each(0, 2, 100)
-  run = stress.run(Unusual {}, Setup { threads, cap, calls: 20, seed })
+  run = stress.run(Unusual {}, Setup { threads, cap, calls: :drawn(20), seed })
   expect verdict.find_problem(cap, run) is none
 }

@@ -7,7 +7,7 @@ import ./scheduler { Fault }
 import ./stress { Setup }
 
 fn problem_with(misuse: Misuse, threads: stress.Count) -> Problem? {
-  find_problem(0, run_with(misuse, Setup { threads, cap: 0, calls: 5, seed: 1 }))
+  find_problem(0, run_with(misuse, Setup { threads, cap: 0, calls: :drawn(5), seed: 1 }))
 }
 
 table fault_for(misuse: Misuse, thread: Thread) -> Fault? {
@@ -37,7 +37,7 @@ test "a panic, an endless loop or a hoard of memory ends only its own run" {
   expect problem_with(:allocates_forever, threads: 3)
     is some(:crash(Crash { cause: :out_of_memory, .. }))
 
-  run = stress.run(Reference {}, Setup { threads: 3, cap: 1, calls: 5, seed: 1 })
+  run = stress.run(Reference {}, Setup { threads: 3, cap: 1, calls: :drawn(5), seed: 1 })
   expect find_problem(1, run) is none
 }
 
