@@ -57,6 +57,21 @@ take about 9 seconds. A run's whole history is kept in memory, at up to 700 byte
 judging one that fails may take over ten times that. A run that doesn't fit in the machine, or in
 STET_MEMORY if that's set, gets no grade.
 
+### Scenarios
+
+A plan may write out its calls in place of a `calls` line, each after the thread that makes it:
+
+    0: post 5 to 1
+    0: post 40 with payload 7 to 1   # signals 32 to 63 need a payload, from 0 to 255
+    1: block {5 32-40}
+    1: unblock {}
+    1: deliver
+    1: read pending
+
+Such a plan is a scenario. Call lines may stand anywhere, and may only name threads that exist at
+every thread count. Each thread makes just its own calls, in the order written, and may have none.
+Seeds vary only the schedule, and runs end and are judged as usual.
+
 ## Writing a module
 
 A module is a record `Student` with the six calls in src/subsystem.stet. It keeps its state in the

@@ -1,4 +1,5 @@
-// Reads a plan: the thread counts, caps and seeds to try.
+// Reads a plan: the thread counts, caps and seeds to try, and any calls that it writes out.
+import ./scenario { CallLine }
 import ./stress { Calls, Setup }
 
 const default_calls = 50
@@ -23,19 +24,49 @@ pub data InvalidPlan { message: Text }
 
 // A plan without seeds gets a span of them that begins at `fresh_seed`.
 pub fn parse(text: Str, fresh_seed: u32) -> Plan {
-  var given = Map<Key, List<Span>>()
+  var given = Map<Key, List<Span>>(), written = List<(Int, CallLine)>(), calls_line: Int? = none
   for index, line in text.lines() {
-    parse_line(line.cut('#').0, edit given) catch e {
-      fail InvalidPlan { message: "line {index + 1}: {e.message}" }
+    (number, content) = (index + 1, line.cut('#').0)
+    call = scenario.parse_line(content) catch e { fail invalid_line(number, e.message) }
+    if call is some(one) {
+      written.push((number, one))
+      continue
     }
+
+    parse_line(content, edit given) catch e { fail invalid_line(number, e.message) }
+    if calls_line is none and given.has(:calls) { calls_line = number }
   }
 
+  if calls_line is some(number) and not written.is_empty() {
+    fail invalid_line(number, "a plan that writes out its calls can't have a calls line")
+  }
+
+  threads = given.swap_remove(:threads) else fail InvalidPlan { message: "it needs a threads line" }
+  check_threads_exist(threads, written)
+
+  count = if given.get(:calls) is some([only]) { only.low } else { default_calls }
   fresh = Span { low: fresh_seed, high: Int(fresh_seed) + fresh_seed_count - 1 }
   Plan {
-    threads: given.get(:threads) else fail InvalidPlan { message: "it needs a threads line" },
+    threads,
     caps: given.get(:caps) else fail InvalidPlan { message: "it needs a caps line" },
     seeds: given.swap_remove(:seeds) else [fresh],
-    calls: :drawn(if given.get(:calls) is some([only]) { only.low } else { default_calls }),
+    calls: if written.is_empty() { :drawn(count) } else { :written(written.map(pair => pair.1)) },
+  }
+}
+
+fn invalid_line(number: Int, message: Str) -> InvalidPlan {
+  InvalidPlan { message: "line {number}: {message}" }
+}
+
+// `written` has each call with its line's number.
+fn check_threads_exist(threads: [Span], written: [(Int, CallLine)]) {
+  fewest = threads.map(span => span.low).min() else panic("a threads line has a number")
+  for (number, call) in written {
+    highest = max(call.caller, call.receiver)
+    if highest >= fewest {
+      count = fewest.with_noun("thread", "threads")
+      fail invalid_line(number, "thread {highest} doesn't exist in a run of {count}")
+    }
   }
 }
 
