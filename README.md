@@ -72,6 +72,30 @@ Such a plan is a scenario. Call lines may stand anywhere, and may only name thre
 every thread count. Each thread makes just its own calls, in the order written, and may have none.
 Seeds vary only the schedule, and runs end and are judged as usual.
 
+## Shrinking
+
+With `--shrink`, the first failing run is cut down to a scenario, which is reported in its place:
+
+    $ printf 'threads 64\ncaps 2\nseeds 1-100\n' | tmp/main - --flaw unlocked-post --shrink
+    …
+    This plan repeats the run:
+    threads 64
+    caps 2
+    seeds 11
+    0: post 34 with payload 57 to 15
+    2: post 4 to 15
+    # Shrunk from 3,200 calls to 2.
+
+It only leaves calls out, and keeps at least one. A smaller scenario counts if it fails the same way
+on some seed from 1 to 100, and the report is for the lowest such seed. The ways are an unexplained
+history, a queue over its cap, a deadlock, a panic at a given line, and each misuse of the kernel.
+
+Shrinking ends when no single call can be left out, which usually takes a few seconds at most. It
+stops early, and says so, once its trial runs have made 5,000,000 calls, or at the first that hangs,
+eats memory, floods the queues or doesn't fit in the machine. If nothing was left out, the usual
+report ends with `# Not shrunk.` A first failure that's a hang, a flood or eaten memory is never
+shrunk. Trials may print call stacks on standard error. The grade and the exit code never change.
+
 ## Writing a module
 
 A module is a record `Student` with the six calls in src/subsystem.stet. It keeps its state in the

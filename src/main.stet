@@ -1,4 +1,4 @@
-// sigstress PLAN [--reference | --flaw NAME]
+// sigstress PLAN [--reference | --flaw NAME] [--shrink]
 //
 // Exits with 0 if the module passed, 1 if it failed, 2 if the command line or the plan is wrong,
 // and 3 if the grader couldn't finish.
@@ -22,6 +22,7 @@ data Options {
   plan: cli.FileOrDash,  // the thread counts, caps and seeds to try, or - for standard input
   reference: Bool,       // grade the course's own module instead
   flaw: Flaw?,           // grade a sample module with this flaw instead
+  shrink: Bool,          // cut the first failing run down to a scenario of a few calls
 } where not reference or flaw is none, "choose --reference or --flaw, not both"
 
 Options is cli.Cli { plan as "PLAN", flaw as "--flaw NAME" }
@@ -35,13 +36,13 @@ fn read_plan(file: cli.FileOrDash) -> Plan {
 // The `uses` list binds the student's module too, so it can't print, exit, or keep state of its own
 // where the scheduler can't preempt it.
 fn grade_chosen(options: Options, to_run: Plan) -> Grade uses tasks, History, Memory, Turns {
-  if options.flaw is some(flaw) { return grade(Flawed { flaw }, to_run) }
-  if options.reference { return grade(Reference {}, to_run) }
+  if options.flaw is some(flaw) { return grade(Flawed { flaw }, to_run, options.shrink) }
+  if options.reference { return grade(Reference {}, to_run, options.shrink) }
   if screen.student_has_atomic_block {
     return :failed("FAILED: the module has an atomic block, so it wasn't run. Use kernel.lock.\n")
   }
 
-  grade(Student {}, to_run)
+  grade(Student {}, to_run, options.shrink)
 }
 
 // Prints the message on standard error, with any control characters escaped, and returns the code.

@@ -95,3 +95,14 @@ pub fn scripts(threads: Size, lines: [CallLine]) -> List<List<Action>> {
 
   all
 }
+
+pub fn lines_of(all: [List<Action>]) -> List<CallLine> {
+  var lines = List<CallLine>()
+  for caller, script in all {
+    for action in script {
+      lines.push(CallLine { caller, receiver: action.receiver, request: action.request })
+    }
+  }
+
+  lines
+}

@@ -23,12 +23,15 @@ pub type Calls =
 pub data Setup { threads: Count, cap: Size, calls: Calls, seed: Seed }
 
 // Counts all threads' calls, but not those that drain them.
-fn Setup.call_count(self) -> Size {
+pub fn Setup.call_count(self) -> Size {
   match @calls {
     :drawn(count) => @threads * count
     :written(lines) => lines.size
   }
 }
+
+// Writes out the run's calls, thread by thread.
+pub fn Setup.call_lines(self) -> List<CallLine> { scenario.lines_of(@prepare().0) }
 
 // Returns each thread's calls, and the random numbers for their schedule.
 fn Setup.prepare(self) -> (List<List<Action>>, random.Rng) {
@@ -65,6 +68,11 @@ pub type Cause = fault(Fault) | panic(tasks.StopDetails) | busy_loop | out_of_me
 
 pub data Crash { thread: Thread, cause: Cause }
 pub data Run { record: Record, crash: Crash? }
+
+// Includes the calls that drained the threads, and those that never returned.
+pub fn Run.calls_made(self) -> Int {
+  @record.histories.sum(history => history.size) + @record.open.count(open => open is not none)
+}
 
 // The run was stopped for a reason that may not be the module's, such as the grader's own lack of
 // memory.

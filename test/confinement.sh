@@ -62,9 +62,12 @@ expect_refused 'student uses src/scheduler.enter' 'import ./scheduler' \
   'scheduler.enter(:calls(receiver))'
 expect_refused 'student uses src/history.History' 'import ./history { History }' 'History.reset(1)'
 expect_refused 'student uses src/stress.run' 'import ./stress { Setup }' \
-  '_ = stress.run(self, Setup { threads: 1, cap: 0, calls: 1, seed: 0 }) catch _ {}'
+  '_ = stress.run(self, Setup { threads: 1, cap: 0, calls: :drawn(1), seed: 0 }) catch _ {}'
 expect_refused 'student uses src/grade' 'import ./grade
 import ./plan' '_ = grade.grade(self, plan.parse("", 0)) catch _ {}'
+expect_refused 'student uses src/shrink' 'import ./shrink { Failure }
+import ./stress { Setup }' '_ = shrink.shrink(self, Failure { setup, way: none, report: "" })' '
+const setup = Setup { threads: 1, cap: 0, calls: :drawn(1), seed: 0 }'
 expect_refused 'student uses tasks' 'import tasks' '_ = tasks.yield_now()'
 expect_refused 'accesses `student.Tally`' '' 'Tally.add()' '
 shared port Tally = Counter { add }
