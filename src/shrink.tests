@@ -1,5 +1,10 @@
+import sim
 import ./flawed { Flaw, Flawed }
+import ./kernel
+import ./misuse { Misbehaving, Misuse, short_patience }
 import ./plan
+import ./reference { Reference }
+import ./signals { Delivery, Mask, Ordinary, Posting, Thread, has }
 
 fn setup_in(text: Str) -> Setup {
   var all = List<Setup>()
@@ -61,4 +66,120 @@ test "each flaw shrinks to a true report, on its lowest seed, with no call to sp
     fewer = Setup { ..setup, calls: :written(lines[..gone] + lines[gone + 1..]) }
     expect lowest_failing_seed(flaw, fewer) is none
   }
+}
+
+// It's the reference module, until it takes a delivery while signal 2 is pending. Then it
+// misbehaves in one way if 3 is pending too, and perhaps in another if it isn't.
+data Trapped { with_both: Misuse, with_one: Misuse? = none }
+
+Trapped is Subsystem {
+  fn post(self, receiver: Thread, signal: Ordinary) { Reference {}.post(receiver, signal) }
+
+  fn post_queued(self, receiver: Thread, posting: Posting) -> Bool {
+    Reference {}.post_queued(receiver, posting)
+  }
+
+  fn block(self, thread: Thread, mask: Mask) { Reference {}.block(thread, mask) }
+
+  fn unblock(self, thread: Thread, mask: Mask) { Reference {}.unblock(thread, mask) }
+
+  fn pending(self, thread: Thread) -> Mask { Reference {}.pending(thread) }
+
+  fn deliver(self, thread: Thread) -> Delivery? {
+    mask = kernel.pending(thread)
+    chosen: Misuse? = if has(mask, 3) { @with_both } else { @with_one }
+    if has(mask, 2) and chosen is some(misuse) { return Misbehaving { misuse }.deliver(thread) }
+    Reference {}.deliver(thread)
+  }
+}
+
+// One thread posts these signals to itself.
+fn posting(numbers: [Ordinary], seed: stress.Seed) -> Setup {
+  lines = numbers.map(signal => CallLine { caller: 0, receiver: 0, request: :post(signal) })
+  Setup { threads: 1, cap: 0, calls: :written(lines), seed }
+}
+
+fn report_on(module: any Subsystem, setup: Setup) -> Text {
+  (failure_of(module, setup, short_patience) else panic("the run passed")).report
+}
+
+const six_calls = posting([2, 3, 4, 5, 6, 7], seed: 500)
+
+fn shrunk(module: any Subsystem, budget: Int = most_calls) -> Text {
+  first = failure_of(module, six_calls, short_patience) else panic("the run passed")
+  shrink(module, first, budget, short_patience)
+}
+
+// There's one for each way.
+const shrinkable: List<Misuse> = [
+  :delivers_forever,
+  :overfills_briefly,
+  :locks_twice,
+  :panics,
+  :reads_missing_thread,
+  :dequeues_missing_slot,
+  :unlocks_free_lock,
+  :keeps_lock,
+]
+
+const runaways: List<Misuse> = [:computes_forever, :spins, :allocates_forever, :enqueues_forever]
+
+test "a smaller scenario only counts if it fails the same way" {
+  set_time_limit(120s)
+  sim.allow_panics(1000)
+  with_both = each(shrinkable)
+  module = Trapped { with_both, with_one: each(shrinkable.filter(other => other != with_both)) }
+  expect shrunk(module)
+    == "{report_on(module, posting([2, 3], seed: 1))}# Shrunk from 6 calls to 2.\n"
+}
+
+test "one call is kept, even if the drain fails by itself" {
+  module = Misbehaving { misuse: :keeps_lock }
+  expect shrunk(module) == "{report_on(module, posting([2], seed: 1))}# Shrunk from 6 calls to 1.\n"
+}
+
+test "a hang, a flood or eaten memory is never shrunk" {
+  sim.allow_panics(4)  // There's none to spare for a trial.
+  module = Trapped { with_both: each(runaways) }
+  expect shrunk(module) == "{report_on(module, six_calls)}# Not shrunk.\n"
+}
+
+test "shrinking stops at the first trial that hangs, eats memory or floods the queues" {
+  sim.allow_panics(2)  // A run that's out of memory is tried twice.
+  module = Trapped { with_both: :keeps_lock, with_one: each(runaways) }
+  expect shrunk(module)
+    == "{report_on(module, posting([2, 3, 4], seed: 1))}# Shrunk from 6 calls to 3, and stopped early.\n"
+}
+
+test "shrinking stops once its trials have made enough calls, counting those that end a run" {
+  // The first trial posts three signals, unblocks, delivers four times and reads the mask. The
+  // second, which has the same seed, is of one call.
+  module = Misbehaving { misuse: :overfills_briefly }
+  expect shrunk(module, budget: 9)
+    == "{report_on(module, posting([2, 3, 4], seed: 1))}# Shrunk from 6 calls to 3, and stopped early.\n"
+  expect shrunk(module, budget: 10)
+    == "{report_on(module, posting([2], seed: 1))}# Shrunk from 6 calls to 1.\n"
+}
+
+test "a call that never returns is counted too" {
+  // The first trial posts three signals, unblocks, and is stopped in a delivery.
+  module = Misbehaving { misuse: :locks_twice }
+  expect shrunk(module, budget: 5).ends_with("to 3, and stopped early.\n")
+  expect shrunk(module, budget: 6).ends_with("to 1.\n")
+}
+
+test "a stop before anything was left out keeps the usual report" {
+  module = Trapped { with_both: :keeps_lock }
+  expect shrunk(module, budget: 0) == "{report_on(module, six_calls)}# Not shrunk.\n"
+}
+
+test "a trial that's stopped from outside only ends the shrinking" {
+  module = Misbehaving { misuse: :keeps_lock }
+  first = failure_of(module, six_calls) else panic("the run passed")
+  expected = report_on(module, posting([2, 3, 4], seed: 1))
+
+  // The first trial begins five calls.
+  simulate(replay: "task_panic(History.begin, 6)", () => {
+    expect shrink(module, first) == "{expected}# Shrunk from 6 calls to 3, and stopped early.\n"
+  })
 }
