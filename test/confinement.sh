@@ -121,8 +121,6 @@ expect_failed() {
 }
 
 expect_failed 'has an atomic block' 'import ./memory { Memory }' \
-  'atomic Memory { if signal > 0 { panic("no") } }'
-expect_failed 'has an atomic block' 'import ./memory { Memory }' \
   'is_atomic = true; atomic Memory { if is_atomic { panic("no") } }'
 expect_failed 'used too much memory' '' 'hoard()' '
 fn hoard() {
@@ -138,6 +136,14 @@ expect_failed 'used too much memory' '' \
   'kernel.set_blocked(receiver, List.filled(1 << 40, Mask(0))[receiver])'
 expect_failed 'panicked at src/student.stet' '' '_ = deep(signal)' '
 fn deep(n: Int) -> Int { if n < 0 { 0 } else { deep(n + 1) + deep(n + 2) } }'
+
+# A module that fails unrun has nothing to shrink.
+expect_failed 'has an atomic block' 'import ./memory { Memory }' \
+  'atomic Memory { if signal > 0 { panic("no") } }'
+code=0
+./grader "$project/course.plan" --shrink > shrunk || code=$?
+test "$code" = 1
+diff out shrunk
 
 # A correct module that only speaks of atomic steps passes.
 write_module '' 'if signal > 31 { panic("an atomic update of {receiver}") }'

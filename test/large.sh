@@ -52,3 +52,14 @@ for threads in $(seq 0 8 56); do
     grep -q "no grade, since there isn't the memory for" err
   done
 done
+
+# Nor do that many threads fit if most of them have no calls of their own.
+code=0
+printf 'threads %s\ncaps 1\n0: deliver\n' $((1 << 40)) |
+  STET_MEMORY=1G "$PROGRAM" - > out 2> err || code=$?
+test "$code" = 3
+grep -q "the memory for 1,099,511,627,776 threads with 1 call in all" err
+
+{ printf 'threads 2\ncaps 0\nseeds 1\n'; yes '1: post 5 to 0' | head -n 200000; } |
+  "$PROGRAM" - > out
+grep -q '^PASSED: 1 run, 200,007 calls' out

@@ -33,6 +33,15 @@ for flaw in unlocked-post unlocked-deliver early-cap-check wasted-slot refusal-s
   mv out first
   tail -n 4 first | expect_exit 1 "$PROGRAM" - --flaw "$flaw"
   diff first out
+
+  # It shrinks to a few calls, the same each time, and the shrunk report's plan repeats that one.
+  expect_exit 1 "$PROGRAM" plan --flaw "$flaw" --shrink
+  tail -n 1 out | grep -qE '^# Shrunk from [0-9]+ calls to [1-5]\.$'
+  mv out shrunk
+  expect_exit 1 "$PROGRAM" plan --flaw "$flaw" --shrink
+  diff shrunk out
+  sed '1,/^This plan repeats/d' shrunk | expect_exit 1 "$PROGRAM" - --flaw "$flaw"
+  sed '$d' shrunk | diff - out
 done
 
 expect_exit 2 "$PROGRAM" missing
