@@ -9,30 +9,19 @@ pub spec fn is_part_of<T: Exact>(part: [T], whole: [T]) -> Bool {
     or (identical(wanted, last) and is_part_of(part[..part.size - 1], earlier))
 }
 
-proof fn is_part_of_itself<T: Exact>(items: [T]) {
-  claim is_part_of(items, items)
-
-  if items.size > 0 { is_part_of_itself(items[..items.size - 1]) }
-}
-
 proof fn cut_is_still_part<T: Exact>(part: [T], whole: [T], start: Int, end: Int) {
   require is_part_of(part, whole) and 0 <= start <= end <= part.size
 
   claim is_part_of(part[..start] + part[end..], whole)
 
-  if part.size == 0 or whole.size == 0 { return }
+  if start == end or whole.size == 0 { return }
   (earlier, shorter) = (whole[..whole.size - 1], part[..part.size - 1])
-  rest = part[..start] + part[end..]
-  if start == end {
-    prove identical(rest, part)
-  } else if is_part_of(part, earlier) {
+  if is_part_of(part, earlier) {
     cut_is_still_part(part, earlier, start, end)
   } else if end == part.size {
     cut_is_still_part(shorter, earlier, start, end - 1)
-    prove identical(rest, shorter[..start] + shorter[end - 1..])
   } else {
     cut_is_still_part(shorter, earlier, start, end)
-    prove identical(rest[..rest.size - 1], shorter[..start] + shorter[end..])
   }
 }
 
@@ -45,7 +34,6 @@ pub fn shorten<T: Copy, E>(edit items: List<T>, still_fails: fn([T], Int?) -> Bo
   claim is_part_of(items, old items)
   claim items.is_empty() == (old items).is_empty()
 
-  proof is_part_of_itself(items)
   loop {
     size_before = items.size
     var width = items.size
@@ -78,10 +66,6 @@ fn sweep<T: Copy, E>(edit items: List<T>, width: Size, still_fails: fn([T]) -> B
 
   var end = items.size
   while end > 0 {
-    invariant every whole: [T] {
-      if is_part_of(old items, whole) { is_part_of(items, whole) }
-    }
-
     start = max(end - width, 0)
     rest = items[..start] + items[end..]
     prove every whole: [T] {
