@@ -90,11 +90,12 @@ It only leaves calls out, and keeps at least one. A smaller scenario counts if i
 on some seed from 1 to 100, and the report is for the lowest such seed. The ways are an unexplained
 history, a queue over its cap, a deadlock, a panic at a given line, and each misuse of the kernel.
 
-Shrinking ends when no single call can be left out, which usually takes a few seconds at most. It
-stops early, and says so, once its trial runs have made 5,000,000 calls, or at the first that hangs,
-eats memory, floods the queues or doesn't fit in the machine. If nothing was left out, the usual
-report ends with `# Not shrunk.` A first failure that's a hang, a flood or eaten memory is never
-shrunk. Trials may print call stacks on standard error. The grade and the exit code never change.
+Shrinking ends when no single call can be left out, which usually takes seconds. It stops early once
+its trial runs have made 5,000,000 calls, which takes about half a minute, or at the first that
+hangs, eats memory, floods the queues or doesn't fit in the machine. The last line then ends like
+`to 9, and stopped early.` If nothing was left out, the usual report ends with `# Not shrunk.` A
+first failure that's a hang, a flood or eaten memory is never shrunk. Trials may print call stacks
+on standard error. The grade and the exit code never change.
 
 ## Writing a module
 
@@ -125,6 +126,9 @@ These are **proved** of the judge, which decides whether a history is explained:
 - **The verdict** (src/verdict.stet). A run passes exactly when it didn't crash, no queue went over
   its cap, and the search explained every receiver's history.
 
+One thing is **proved** of shrinking: its search (src/cuts.stet) only leaves calls out of the list
+that it's given, keeps the others in order, and keeps at least one.
+
 The proofs stop there, and say nothing of a judge that panics or never finishes. The rest is only
 **tested**:
 
@@ -137,6 +141,11 @@ The proofs stop there, and say nothing of a judge that panics or never finishes.
   the reference's ordinary bits after every call. A correct module of another design passes too.
 - Runs include equal postings, payloads in no order, and every ordinary or every queued signal
   pending at once. Each sample flaw is found, and a run repeats exactly from its plan.
+- A scenario's lines read back as they're printed, wrong ones are refused, and each thread makes
+  just its own calls, in order.
+- A shrunk report comes from the first failing run's calls, fails the same way on its lowest seed,
+  repeats exactly from its plan, and has no call to spare unless it stopped early. Each reason to
+  stop early is tried, and leaves the grade as it was.
 - A module that crashes, hangs, eats memory or floods the queues is reported, and its cleanups don't
   change the report. One that prints, exits, borrows the course's module, goes round the kernel or
   provides one of the grader's ports doesn't build (test/confinement.sh).
