@@ -1,9 +1,11 @@
 # Notes
 
 ## Open questions about the spec
-- **What if a trial of `--shrink` doesn't fit in the grader's own memory?** The grade mustn't change,
-  so shrinking stops early there too. The report is still true, but a machine with more memory may
-  shrink it further. The same goes for a trial that's on the edge of a limit on CPU time.
+- **What if `--steps` can't get a failed run's steps?** A run can take far more steps than fit in
+  memory, so the grader gets them by repeating the run, once it knows which calls the report shows.
+  The machine could stop that repeat, say for lack of memory. Part of a list would mislead, and the
+  grade mustn't change, so the paragraph is then `Their steps can't be shown, since the grader
+  couldn't repeat the run.`
 
 ## Rules that must always hold
 1. A correct module is never failed, and a history that no sequential order explains is never
@@ -21,11 +23,17 @@
 8. A shrunk report is true: its plan, run without `--shrink`, prints that same report but for the
    last line.
 9. `--shrink` never changes a grade or an exit code, and the same plan and seeds always shrink to
-   the same report.
+   the same report, with one exception. A trial that doesn't fit in the machine stops shrinking
+   early, so one with more memory may shrink further. The same goes for a trial that's on the edge
+   of a limit on CPU time.
 10. Shrinking only leaves calls out, and keeps at least one. The thread count, the cap and each
     thread's order stay.
-11. A plan without call lines, run without `--shrink`, prints exactly what it did before there were
-    scenarios.
+11. A plan without call lines, run without `--shrink` or `--steps`, prints exactly what it did
+    before there were scenarios.
+12. A list of steps is true: each value is what the module really read or wrote in the reported run,
+    in that order. That holds even if a limit on time ended the run.
+13. `--steps` only adds its paragraph to the report of a failed run. It never changes a grade, an
+    exit code or any other line.
 
 ## Other rules
 - The student's module is one Stet file, src/student.stet, which is built into the grader and keeps
@@ -68,3 +76,7 @@
   one way, which is the one that its report gives.
 - A call that never returned counts among the calls that shrinking's trials have made.
 - If shrinking stops early before it has left anything out, the last line is `# Not shrunk.`
+- An `enqueue` that takes a queue over its cap is listed among the steps, and so is a `lock` that
+  ends in a deadlock or is never released. The `enqueue` that's refused as a flood isn't, and nor is
+  any kernel call after the run has ended.
+- With `--steps`, a module's `trace` also prints while the reported run is repeated.
