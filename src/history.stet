@@ -1,8 +1,9 @@
-// Records the calls of a run as they begin and end.
+// Records the calls of a run as they begin and end, and any of their kernel steps that are wanted.
 import ./calls { Answer, Call, Request }
 import ./signals { Thread }
+import ./steps { Access, Step, Trail, Wanted }
 
-pub shared port History = Recorder { reset, begin, end, note_overflow, record }
+pub shared port History = Recorder { reset, begin, end, note_overflow, note_step, record, trail }
 
 default History = Recorder.new(threads: 0)
 
@@ -19,9 +20,16 @@ pub data Record {
   open: List<OpenCall?>,
   // The first one, if there were any.
   overflow: Overflow? = none,
+  // How many kernel steps the calls took.
+  steps: Int = 0,
 }
 
-pub type Recorder { so_far: Record, clock: Int = 0 }
+pub type Recorder {
+  so_far: Record,
+  clock: Int = 0,
+  wanted: Wanted? = none,
+  listed: Trail = Trail.new(),
+}
 
 fn Recorder.new(threads: Size) -> Recorder {
   Recorder {
@@ -29,7 +37,10 @@ fn Recorder.new(threads: Size) -> Recorder {
   }
 }
 
-fn Recorder.reset(edit self, threads: Size) { self = Recorder.new(threads) }
+fn Recorder.reset(edit self, threads: Size, take wanted: Wanted?) {
+  self = Recorder.new(threads)
+  @wanted = wanted
+}
 
 fn Recorder.record(self) -> Record uses nothing { @so_far }
 
@@ -48,4 +59,21 @@ fn Recorder.end(edit self, caller: Thread, answer: Answer) {
 fn Recorder.note_overflow(edit self, caller: Thread, queue: Thread) {
   call = @so_far.open[caller] else panic("a module only runs inside a call")
   if @so_far.overflow is none { @so_far.overflow = Overflow { call, queue } }
+}
+
+// Returns true if steps are wanted, and the last of them has now been taken.
+fn Recorder.note_step(edit self, caller: Thread, on: Thread, access: Access) -> Bool {
+  @so_far.steps += 1
+  wanted = @wanted else return false
+  call = @so_far.open[caller] else panic("a module only runs inside a call")
+  if wanted.has(call.receiver, call.began, now: @clock) {
+    @listed.add(Step { began: call.began, caller, on, access })
+  }
+
+  wanted.is_over(@so_far.steps, now: @clock)
+}
+
+// Returns none if the run hasn't got as far as the last step that's wanted.
+fn Recorder.trail(self) -> Trail? uses nothing {
+  if (try @wanted).is_over(@so_far.steps, now: @clock) { @listed } else { none }
 }

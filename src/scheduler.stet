@@ -64,6 +64,8 @@ pub type Schedule {
   longest_turn: Int,
   // How many steps the threads may take, between them, without any call returning.
   patience: Int,
+  // Whether those steps have a limit on their CPU time too.
+  is_timed: Bool,
   idle_steps: Int = 0,
   // The CPU clock's first reading during those steps, in microseconds.
   idle_since: Int = 0,
@@ -83,9 +85,9 @@ const turn_begun = tasks.Notify.new()
 // stall while another makes several calls.
 const turn_limits = [1, 2, 4, 16, 64]
 
-pub fn Schedule.new(take rng: random.Rng, patience: Int) -> Schedule {
+pub fn Schedule.new(take rng: random.Rng, patience: Int, is_timed: Bool = true) -> Schedule {
   longest_turn = turn_limits[rng.below(turn_limits.size)]
-  Schedule { rng, longest_turn, patience }
+  Schedule { rng, longest_turn, patience, is_timed }
 }
 
 // Marks the tasks that are simulated threads. After a panic or a limit has stopped those, the
@@ -128,6 +130,9 @@ pub fn halt(fault: Fault) -> never {
   fail Halted {}
 }
 
+// Ends a run whose outcome isn't needed, just as if it had gone on too long.
+pub fn abandon() -> never { halt(:livelock) }
+
 pub fn fail_if_halted() {
   if Turns.fault() is not none { fail Halted {} }
 }
@@ -139,8 +144,8 @@ fn wait_for_turn(thread: Thread) {
   if not is_turn { fail Halted {} }
 }
 
-fn Schedule.reset(edit self, take rng: random.Rng, patience: Int) {
-  self = Schedule.new(rng, patience)
+fn Schedule.reset(edit self, take rng: random.Rng, patience: Int, is_timed: Bool) {
+  self = Schedule.new(rng, patience, is_timed)
 }
 
 fn Schedule.running(self) -> Thread uses nothing { @current }
@@ -165,7 +170,7 @@ fn Schedule.start(edit self, count: Size) {
 
 fn Schedule.step(edit self) {
   @idle_steps += 1
-  if @idle_steps > @patience or @has_stalled() { @halt(:livelock) }
+  if @idle_steps > @patience or (@is_timed and @has_stalled()) { @halt(:livelock) }
   if @first_fault is not none { return }
 
   @steps_left -= 1

@@ -17,6 +17,28 @@ pub type Access =
 // `began` and `caller` are those of the call that took the step. `on` is the thread that it names.
 pub data Step { began: Int, caller: Thread, on: Thread, access: Access }
 
+// Which of a run's steps are wanted. They end with the run's `run_steps`th step, or at the tick
+// `until` if that comes first.
+pub data Wanted {
+  // All the calls on this thread's signals are wanted.
+  receiver: Thread?,
+  // So are the calls that began at these ticks.
+  others: Set<Int> = Set(),
+  until: Int? = none,
+  run_steps: Int,
+}
+
+// Whether a step is wanted, given its call and the clock's latest tick.
+pub fn Wanted.has(self, receiver: Thread, began: Int, now: Int) -> Bool {
+  (@receiver == receiver or @others.has(began)) and not @is_past(now)
+}
+
+pub fn Wanted.is_over(self, steps_taken: Int, now: Int) -> Bool {
+  steps_taken >= @run_steps or @is_past(now)
+}
+
+fn Wanted.is_past(self, now: Int) -> Bool { @until is some(tick) and now >= tick }
+
 pub const most_listed = 200
 
 // The last steps of a list that may be far too long to keep.

@@ -8,6 +8,7 @@ import ./memory { Memory }
 import ./scenario { CallLine }
 import ./scheduler { Fault, Halted, Turns }
 import ./signals { Thread }
+import ./steps { Trail, Wanted }
 import ./subsystem { Subsystem }
 import ./workload { Action }
 
@@ -114,16 +115,38 @@ pub fn run(module: any Subsystem, setup: Setup, patience: Patience = Patience {}
 
 fn Run.is_out_of_memory(self) -> Bool { @crash?.cause is some(:out_of_memory) }
 
-fn run_once(module: any Subsystem, setup: Setup, patience: Patience) -> Run {
-  (scripts, rng) = setup.prepare()
-  Memory.reset(setup.threads, setup.cap, room: patience.postings + setup.call_count())
-  History.reset(setup.threads)
-  Turns.reset(rng, patience.steps * setup.threads)
+// Repeats a run of this setup to list some of its steps. Returns none if it's stopped too soon.
+//
+// A setup always gives the same steps, but a limit on time doesn't always strike at the same one.
+// So the repeat ends by the first run's count of steps, and its own limits are kept out of the way.
+pub fn retrace(
+  module: any Subsystem,
+  setup: Setup,
+  wanted: Wanted,
+  patience: Patience = Patience {},
+) -> Trail? {
+  if wanted.run_steps == 0 { return Trail.new() }
 
-  limits = tasks.Limits { cpu: :per_slice(patience.cpu), memory: patience.memory_limit(setup) }
-  cause = contain(limits, () => run_scripts(module, scripts))
+  generous = Patience { ..patience, cpu: patience.cpu * 4, memory: patience.memory * 2 }
+  History.reset(0, wanted: none)  // A repeat that can't even begin mustn't find an earlier trail.
+  tasks.isolated(() => _ = play(module, setup, generous, wanted)) catch _ {}
+  History.trail()
+}
+
+fn run_once(module: any Subsystem, setup: Setup, patience: Patience) -> Run {
+  cause = play(module, setup, patience, wanted: none)
   crash = cause.map(found => Crash { thread: Turns.running(), cause: found })
   Run { record: History.record(), crash }
+}
+
+fn play(module: any Subsystem, setup: Setup, patience: Patience, wanted: Wanted?) -> Cause? {
+  (scripts, rng) = setup.prepare()
+  Memory.reset(setup.threads, setup.cap, room: patience.postings + setup.call_count())
+  History.reset(setup.threads, wanted)
+  Turns.reset(rng, patience.steps * setup.threads, is_timed: wanted is none)
+
+  limits = tasks.Limits { cpu: :per_slice(patience.cpu), memory: patience.memory_limit(setup) }
+  contain(limits, () => run_scripts(module, scripts))
 }
 
 fn contain(limits: tasks.Limits, work: concurrent fn() fails Halted) -> Cause? {

@@ -60,9 +60,13 @@ expect_refused 'student uses src/memory.Memory' 'import ./memory { Memory }' \
 expect_refused 'student uses src/scheduler.Turns' 'import ./scheduler { Turns }' 'Turns.progress()'
 expect_refused 'student uses src/scheduler.enter' 'import ./scheduler' \
   'scheduler.enter(:calls(receiver))'
-expect_refused 'student uses src/history.History' 'import ./history { History }' 'History.reset(1)'
+expect_refused 'student uses src/history.History' 'import ./history { History }' \
+  'History.reset(1, none)'
 expect_refused 'student uses src/stress.run' 'import ./stress { Setup }' \
   '_ = stress.run(self, Setup { threads: 1, cap: 0, calls: :drawn(1), seed: 0 }) catch _ {}'
+expect_refused 'student uses src/stress.retrace' 'import ./steps { Wanted }
+import ./stress { Setup }' '_ = stress.retrace(self, setup, Wanted { receiver, run_steps: 1 })' '
+const setup = Setup { threads: 1, cap: 0, calls: :drawn(1), seed: 0 }'
 expect_refused 'student uses src/grade' 'import ./grade
 import ./plan' '_ = grade.grade(self, plan.parse("", 0)) catch _ {}'
 expect_refused 'student uses src/shrink' 'import ./shrink { Failure }
@@ -77,7 +81,8 @@ fn Counter.add(edit self) { @count += 1 }'
 
 # Standing in for the grader's own state, here so that a queue can go over its cap unseen
 expect_refused 'student uses src/history.History.implement' 'import ./calls { Answer, Request }
-import ./history { History, Record }' 'with History = Quiet {} { overfill(receiver) }' '
+import ./history { History, Record }
+import ./steps { Access, Trail, Wanted }' 'with History = Quiet {} { overfill(receiver) }' '
 fn overfill(thread: Thread) {
   kernel.lock(thread)
   kernel.enqueue(thread, Posting { signal: 32, sender: 0, payload: 0 })
@@ -86,11 +91,13 @@ fn overfill(thread: Thread) {
 }
 type Quiet {}
 Quiet is History {
-  fn reset(self, _threads: Size) {}
+  fn reset(self, _threads: Size, take _wanted: Wanted?) {}
   fn begin(self, _caller: Thread, _receiver: Thread, _request: Request) {}
   fn end(self, _caller: Thread, _answer: Answer) {}
   fn note_overflow(self, _caller: Thread, _queue: Thread) {}
+  fn note_step(self, _caller: Thread, _on: Thread, _access: Access) -> Bool { false }
   fn record(self) -> Record { Record { histories: [], open: [] } }
+  fn trail(self) -> Trail? { none }
 }'
 
 # Nor may it provide any other port that the grader has, or later gets.
