@@ -15,8 +15,7 @@ pub fn grade(module: any Subsystem, plan: Plan, shrinks: Bool = false) -> Grade 
   // The process's limit on memory only binds work that's isolated.
   totals = tasks.isolated(() => grade_runs(module, plan)) catch e {
     match e {
-      Failure(first) =>
-        return :failed(if shrinks { shrink.shrink(module, first) } else { first.report })
+      Failure(first) => return :failed(report_on(module, first, shrinks))
       tasks.StopReport(stop) => fail Interrupted { reason: stop.reason }
       Interrupted(stop) => fail stop
       TooLarge(run) => fail run
@@ -24,6 +23,11 @@ pub fn grade(module: any Subsystem, plan: Plan, shrinks: Bool = false) -> Grade 
   }
 
   :passed(totals)
+}
+
+fn report_on(module: any Subsystem, take first: Failure, shrinks: Bool) -> Text {
+  (failure, last_line) = if shrinks { shrink.shrink(module, first) } else { (first, "") }
+  failure.report.text() + last_line
 }
 
 fn grade_runs(module: any Subsystem, plan: Plan) -> Totals {

@@ -6,10 +6,16 @@ import ./judge { Objection, Unexplained }
 import ./plan
 import ./scheduler { Fault }
 import ./signals { Posting, Thread, mask_text }
+import ./steps { Wanted }
 import ./stress { Crash, Setup }
 import ./verdict { Problem }
 
-pub fn failure(setup: Setup, record: Record, problem: Problem) -> Text {
+// `wanted` picks out the steps of the calls that `details` shows.
+pub data Report { details: Text, plan: Text, wanted: Wanted }
+
+pub fn Report.text(self) -> Text { "FAILED: {@details}\nThis plan repeats the run:\n{@plan}" }
+
+pub fn failure(setup: Setup, record: Record, problem: Problem) -> Report {
   details = match problem {
     :unexplained(receiver, found) =>
       describe_unexplained(receiver, record.histories[receiver], found)
@@ -17,7 +23,27 @@ pub fn failure(setup: Setup, record: Record, problem: Problem) -> Text {
     :crash(crash) => describe_crash(record, crash)
   }
 
-  "FAILED: {details}\nThis plan repeats the run:\n{plan.text_for(setup)}"
+  Report { details, plan: plan.text_for(setup), wanted: steps_behind(record, problem) }
+}
+
+fn steps_behind(record: Record, problem: Problem) -> Wanted {
+  run_steps = record.steps
+  match problem {
+    :unexplained(receiver, found) => Wanted {
+      receiver,
+      until: record.histories[receiver][found.position].ended,
+      run_steps,
+    }
+    :overflow(overflow) => Wanted {
+      receiver: overflow.call.receiver,
+      until: overflowing_call(record, overflow).ended,
+      run_steps,
+    }
+    :crash(crash) => {
+      others = Set.of(open_calls(record).map(call => call.began))
+      Wanted { receiver: suspect(record, crash)?.receiver, others, run_steps }
+    }
+  }
 }
 
 fn describe_unexplained(receiver: Thread, history: [Call], found: Unexplained) -> Text {
@@ -35,13 +61,17 @@ fn describe_unexplained(receiver: Thread, history: [Call], found: Unexplained) -
 
 fn describe_overflow(record: Record, overflow: Overflow) -> Text {
   history = record.histories[overflow.call.receiver]
-  blamed = history.first_where(call => call.began == overflow.call.began)
-    else panic("every call ends unless the run crashed")
+  blamed = overflowing_call(record, overflow)
   """
     thread {overflow.queue}'s queue went over its cap, during the call that's marked with >.
 
     {table_up_to(history, blamed)}
     """
+}
+
+fn overflowing_call(record: Record, overflow: Overflow) -> Call {
+  record.histories[overflow.call.receiver].first_where(call => call.began == overflow.call.began)
+    else panic("every call ends unless the run crashed")
 }
 
 fn describe_crash(record: Record, crash: Crash) -> Text {
@@ -55,20 +85,25 @@ fn describe_crash(record: Record, crash: Crash) -> Text {
     }
   }
 
-  open = record.open.filter_map(call => call).sorted_by(call => call.began)
   text.add(".\n\nThese calls hadn't returned:\n")
-  for call in open { text.add("  {open_call_text(call)}\n") }
+  for call in open_calls(record) { text.add("  {open_call_text(call)}\n") }
 
-  // A deadlock may only show as some other thread ends, and that thread isn't in a call.
-  suspect = record.open[crash.thread] else open.first() else return text
-  history = record.histories[suspect.receiver]
+  receiver = suspect(record, crash)?.receiver else return text
+  history = record.histories[receiver]
   if not history.is_empty() {
-    text.add(
-      "\nThese calls on thread {suspect.receiver}'s signals had returned:\n{table_of(history)}"
-    )
+    text.add("\nThese calls on thread {receiver}'s signals had returned:\n{table_of(history)}")
   }
 
   text
+}
+
+fn open_calls(record: Record) -> List<OpenCall> {
+  record.open.filter_map(call => call).sorted_by(call => call.began)
+}
+
+// A deadlock may only show as some other thread ends, and that thread isn't in a call.
+fn suspect(record: Record, crash: Crash) -> OpenCall? {
+  record.open[crash.thread] else open_calls(record).first()
 }
 
 table fault_text(fault: Fault, thread: Thread) -> Text {

@@ -7,6 +7,7 @@ const setup = Setup { threads: 1, cap: 0, calls: :drawn(1), seed: 3 }
 
 fn report_on(run: Run) -> Text {
   failure(setup, run.record, verdict.find_problem(setup.cap, run) else panic("the run passed"))
+    .text()
 }
 
 test "a report shows the calls up to the blamed one, with those that overlap it" {
@@ -115,4 +116,16 @@ test "each kind of misuse is named, along with the call that it was in" {
   })
 
   expect text.ends_with("\n\nThis plan repeats the run:\n{plan.text_for(setup)}")
+}
+
+test "a crash's steps are those of the calls under way, and of those that led up to it" {
+  open: List<OpenCall?> = [
+    OpenCall { caller: 0, receiver: 2, request: :post(5), began: 4 },
+    OpenCall { caller: 1, receiver: 1, request: :deliver, began: 3 },
+    none,
+  ]
+  record = Record { histories: [[], [], []], open, steps: 9 }
+  (thread, receiver) = each((0, 2), (1, 1), (2, 1))
+  expect failure(setup, record, :crash(Crash { thread, cause: :fault(:deadlock) })).wanted
+    == Wanted { receiver, others: Set.of([3, 4]), run_steps: 9 }
 }

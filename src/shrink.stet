@@ -1,7 +1,7 @@
 // Cuts a failing run down to a scenario that fails the same way.
 import tasks
 import ./cuts
-import ./report
+import ./report { Report }
 import ./scenario { CallLine }
 import ./stress { Patience, Run, Setup }
 import ./subsystem { Subsystem }
@@ -18,7 +18,7 @@ const most_calls = 5_000_000
 const calls_per_width = 200_000
 
 // A failed run. It has no way if it's one that's never shrunk.
-pub data Failure { setup: Setup, way: Way?, report: Text }
+pub data Failure { setup: Setup, way: Way?, report: Report }
 
 // Returns none if the run passed.
 pub fn Failure.of(setup: Setup, run: Run) -> Failure? {
@@ -32,14 +32,14 @@ data StoppedEarly {}
 // as the plan in that report would make it.
 type Shrinker { smallest: Failure, calls_left: Int, patience: Patience }
 
-// Returns the report to print in place of `first`'s.
+// Returns the failure to report in place of `first`, and the line to end that report with.
 pub fn shrink(
   module: any Subsystem,
   first: Failure,
   budget: Int = most_calls,
   patience: Patience = Patience {},
-) -> Text {
-  if first.way is none { return "{first.report}# Not shrunk.\n" }
+) -> (Failure, Text) {
+  if first.way is none { return (first, "# Not shrunk.\n") }
 
   var shrinker = Shrinker { smallest: first, calls_left: budget, patience }
   var lines = first.setup.call_lines(), ending = ""
@@ -48,9 +48,9 @@ pub fn shrink(
   }
 
   (before, after) = (first.setup.call_count(), lines.size)
-  if after == before { return "{first.report}# Not shrunk.\n" }
+  if after == before { return (first, "# Not shrunk.\n") }
   sizes = "{before.with_commas()} calls to {after.with_commas()}"
-  "{shrinker.smallest.report}# Shrunk from {sizes}{ending}.\n"
+  (shrinker.smallest, "# Shrunk from {sizes}{ending}.\n")
 }
 
 // Seeds are always tried from 1 up, so the one that's kept is the lowest.

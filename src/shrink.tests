@@ -17,6 +17,8 @@ fn failure_of(module: any Subsystem, setup: Setup, patience: Patience = Patience
   Failure.of(setup, stress.run(module, setup, patience))
 }
 
+fn text_of(result: (Failure, Text)) -> Text { result.0.report.text() + result.1 }
+
 fn setup_in_report(text: Str) -> Setup {
   setup_in(text.cut_text("This plan repeats the run:\n").1 else panic("it has no plan"))
 }
@@ -52,12 +54,12 @@ test "each flaw shrinks to a true report, on its lowest seed, with no call to sp
   set_time_limit(120s)
   flaw = each(Flaw.all)
   first = first_failure(flaw)
-  text = shrink(Flawed { flaw }, first)
+  text = text_of(shrink(Flawed { flaw }, first))
   setup = setup_in_report(text)
   lines = setup.call_lines()
 
   repeated = failure_of(Flawed { flaw }, setup) else panic("the shrunk plan passed")
-  expect text == "{repeated.report}# Shrunk from 24 calls to {lines.size}.\n"
+  expect text == "{repeated.report.text()}# Shrunk from 24 calls to {lines.size}.\n"
   expect setup.threads == 2 and setup.cap == 2
   expect is_part_of(lines, first.setup.call_lines())
   expect lowest_failing_seed(flaw, setup) == setup.seed
@@ -100,14 +102,14 @@ fn posting(numbers: [Ordinary], seed: stress.Seed) -> Setup {
 }
 
 fn report_on(module: any Subsystem, setup: Setup) -> Text {
-  (failure_of(module, setup, short_patience) else panic("the run passed")).report
+  (failure_of(module, setup, short_patience) else panic("the run passed")).report.text()
 }
 
 const six_calls = posting([2, 3, 4, 5, 6, 7], seed: 500)
 
 fn shrunk(module: any Subsystem, budget: Int = most_calls) -> Text {
   first = failure_of(module, six_calls, short_patience) else panic("the run passed")
-  shrink(module, first, budget, short_patience)
+  text_of(shrink(module, first, budget, short_patience))
 }
 
 // There's one for each way.
@@ -180,6 +182,7 @@ test "a trial that's stopped from outside only ends the shrinking" {
 
   // The first trial begins five calls.
   simulate(replay: "task_panic(History.begin, 6)", () => {
-    expect shrink(module, first) == "{expected}# Shrunk from 6 calls to 3, and stopped early.\n"
+    expect text_of(shrink(module, first))
+      == "{expected}# Shrunk from 6 calls to 3, and stopped early.\n"
   })
 }

@@ -70,7 +70,10 @@ const setup = Setup { threads: 1, cap: 0, calls: :drawn(1), seed: 0 }'
 expect_refused 'student uses src/grade' 'import ./grade
 import ./plan' '_ = grade.grade(self, plan.parse("", 0)) catch _ {}'
 expect_refused 'student uses src/shrink' 'import ./shrink { Failure }
-import ./stress { Setup }' '_ = shrink.shrink(self, Failure { setup, way: none, report: "" })' '
+import ./report { Report }
+import ./steps { Wanted }
+import ./stress { Setup }' '_ = shrink.shrink(self, Failure { setup, way: none, report: blank })' '
+const blank = Report { details: "", plan: "", wanted: Wanted { receiver: none, run_steps: 0 } }
 const setup = Setup { threads: 1, cap: 0, calls: :drawn(1), seed: 0 }'
 expect_refused 'student uses tasks' 'import tasks' '_ = tasks.yield_now()'
 expect_refused 'accesses `student.Tally`' '' 'Tally.add()' '
@@ -104,7 +107,7 @@ Quiet is History {
 for file in "$project"/src/*.stet; do
   module=$(basename "$file" .stet)
   tr '\n' ' ' < "$file" | grep -o 'pub shared port [^}]*}' | tr -d '{}' > ports || true
-  test "$(wc -l < ports)" = "$(grep -c '^pub .*port ' "$file")"
+  test "$(wc -l < ports)" = "$(grep -cE '^pub (.* )?port ' "$file")"
   while read -r _pub _shared _port port _equals _provider operations; do
     expect_refused "src/$module.$port.implement" "import ./$module { $port }" \
       "with $port = Own {} { _ = kernel.cap() }" "
