@@ -10,12 +10,15 @@ pub type Grade = passed(Totals) | failed(report: Text)
 // What a plan tried. If no posting was refused, it never tested the caps.
 pub data Totals { runs: Int = 0, calls: Int = 0, refused: Int = 0 }
 
+// What to do with a failure, beyond reporting it.
+pub data Extras { shrinks: Bool = false, lists_steps: Bool = false }
+
 // Stops at the first run that goes wrong.
-pub fn grade(module: any Subsystem, plan: Plan, shrinks: Bool = false) -> Grade {
+pub fn grade(module: any Subsystem, plan: Plan, extras: Extras = Extras {}) -> Grade {
   // The process's limit on memory only binds work that's isolated.
   totals = tasks.isolated(() => grade_runs(module, plan)) catch e {
     match e {
-      Failure(first) => return :failed(report_on(module, first, shrinks))
+      Failure(first) => return :failed(report_on(module, first, extras))
       tasks.StopReport(stop) => fail Interrupted { reason: stop.reason }
       Interrupted(stop) => fail stop
       TooLarge(run) => fail run
@@ -25,9 +28,11 @@ pub fn grade(module: any Subsystem, plan: Plan, shrinks: Bool = false) -> Grade 
   :passed(totals)
 }
 
-fn report_on(module: any Subsystem, take first: Failure, shrinks: Bool) -> Text {
-  (failure, last_line) = if shrinks { shrink.shrink(module, first) } else { (first, "") }
-  failure.report.text() + last_line
+fn report_on(module: any Subsystem, take first: Failure, extras: Extras) -> Text {
+  (failure, last_line) = if extras.shrinks { shrink.shrink(module, first) } else { (first, "") }
+  report = failure.report
+  if not extras.lists_steps { return report.text() + last_line }
+  report.text_with_steps(stress.retrace(module, failure.setup, report.wanted)) + last_line
 }
 
 fn grade_runs(module: any Subsystem, plan: Plan) -> Totals {

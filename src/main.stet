@@ -1,4 +1,4 @@
-// sigstress PLAN [--reference | --flaw NAME] [--shrink]
+// sigstress PLAN [--reference | --flaw NAME] [--shrink] [--steps]
 //
 // Exits with 0 if the module passed, 1 if it failed, 2 if the command line or the plan is wrong,
 // and 3 if the grader couldn't finish.
@@ -6,7 +6,7 @@ import cli
 import io
 import system
 import ./flawed { Flaw, Flawed }
-import ./grade { Grade, grade }
+import ./grade { Extras, Grade, grade }
 import ./history { History }
 import ./memory { Memory }
 import ./plan { InvalidPlan, Plan }
@@ -23,6 +23,7 @@ data Options {
   reference: Bool,       // grade the course's own module instead
   flaw: Flaw?,           // grade a sample module with this flaw instead
   shrink: Bool,          // cut the first failing run down to a scenario of a few calls
+  steps: Bool,           // list the kernel steps of the calls that a failure's report shows
 } where not reference or flaw is none, "choose --reference or --flaw, not both"
 
 Options is cli.Cli { plan as "PLAN", flaw as "--flaw NAME" }
@@ -36,13 +37,14 @@ fn read_plan(file: cli.FileOrDash) -> Plan {
 // The `uses` list binds the student's module too, so it can't print, exit, or keep state of its own
 // where the scheduler can't preempt it.
 fn grade_chosen(options: Options, to_run: Plan) -> Grade uses tasks, History, Memory, Turns {
-  if options.flaw is some(flaw) { return grade(Flawed { flaw }, to_run, options.shrink) }
-  if options.reference { return grade(Reference {}, to_run, options.shrink) }
+  extras = Extras { shrinks: options.shrink, lists_steps: options.steps }
+  if options.flaw is some(flaw) { return grade(Flawed { flaw }, to_run, extras) }
+  if options.reference { return grade(Reference {}, to_run, extras) }
   if screen.student_has_atomic_block {
     return :failed("FAILED: the module has an atomic block, so it wasn't run. Use kernel.lock.\n")
   }
 
-  grade(Student {}, to_run, options.shrink)
+  grade(Student {}, to_run, extras)
 }
 
 // Prints the message on standard error, with any control characters escaped, and returns the code.

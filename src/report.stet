@@ -6,14 +6,21 @@ import ./judge { Objection, Unexplained }
 import ./plan
 import ./scheduler { Fault }
 import ./signals { Posting, Thread, mask_text }
-import ./steps { Wanted }
+import ./steps { Access, Trail, Wanted }
 import ./stress { Crash, Setup }
 import ./verdict { Problem }
 
 // `wanted` picks out the steps of the calls that `details` shows.
 pub data Report { details: Text, plan: Text, wanted: Wanted }
 
-pub fn Report.text(self) -> Text { "FAILED: {@details}\nThis plan repeats the run:\n{@plan}" }
+pub fn Report.text(self) -> Text { "FAILED: {@details}\n{@ending()}" }
+
+// `trail` is none if the steps couldn't be had.
+pub fn Report.text_with_steps(self, trail: Trail?) -> Text {
+  "FAILED: {@details}\n{describe_steps(trail)}\n{@ending()}"
+}
+
+fn Report.ending(self) -> Text { "This plan repeats the run:\n{@plan}" }
 
 pub fn failure(setup: Setup, record: Record, problem: Problem) -> Report {
   details = match problem {
@@ -140,6 +147,34 @@ fn table_of(history: [Call], marked: Call? = none) -> Text {
   }
 
   unicode.format_table(rows, alignments: [])
+}
+
+fn describe_steps(found: Trail?) -> Text {
+  trail =
+    found else return "Their steps can't be shown, since the grader couldn't repeat the run.\n"
+  if trail.latest.is_empty() { return "They took no steps.\n" }
+
+  var rows: List<List<Text>> = [["", "began", "thread", "step", "on", "value"]]
+  for step in trail.latest {
+    (name, value) = access_text(step.access)
+    rows.push(["", "{step.began}", "{step.caller}", name, "{step.on}", value])
+  }
+
+  which = if trail.is_cut { "last {trail.latest.size} steps" } else { "steps" }
+  "Their {which} were:\n{unicode.format_table(rows, alignments: [])}"
+}
+
+table access_text(access: Access) -> (Text, Text) {
+  :read_pending(mask)        => ("read pending", mask_text(mask))
+  :write_pending(mask)       => ("write pending", mask_text(mask))
+  :read_blocked(mask)        => ("read blocked", mask_text(mask))
+  :write_blocked(mask)       => ("write blocked", mask_text(mask))
+  :read_queue(postings)      => ("read queue", "{postings}")
+  :read_queue_size(postings) => ("read queue size", "{postings}")
+  :enqueue(posting)          => ("enqueue", posting_text(posting))
+  :dequeue(posting)          => ("dequeue", posting_text(posting))
+  :lock(waits)               => ("lock", if waits { "waits" } else { "" })
+  :unlock                    => ("unlock", "")
 }
 
 table answer_text(answer: Answer) -> Text {
