@@ -1,6 +1,7 @@
 import sim
-import ./misuse { Misuse, run_with }
+import ./misuse { Misbehaving, Misuse, run_with, short_patience }
 import ./signals { bit }
+import ./steps { Step }
 import ./stress { Run }
 
 const setup = Setup { threads: 1, cap: 0, calls: :drawn(1), seed: 3 }
@@ -128,4 +129,58 @@ test "a crash's steps are those of the calls under way, and of those that led up
   (thread, receiver) = each((0, 2), (1, 1), (2, 1))
   expect failure(setup, record, :crash(Crash { thread, cause: :fault(:deadlock) })).wanted
     == Wanted { receiver, others: Set.of([3, 4]), run_steps: 9 }
+}
+
+fn steps_paragraph(misuse: Misuse) -> Text {
+  run = run_with(misuse, setup)
+  report = failure(setup, run.record, verdict.find_problem(0, run) else panic("the run passed"))
+  trail = stress.retrace(Misbehaving { misuse }, setup, report.wanted, short_patience)
+
+  (before, some(after)) = report.text().cut_text("This plan") else panic("it has no plan")
+  report.text_with_steps(trail).strip_prefix(before)?.strip_suffix("\nThis plan{after}")
+    else panic("the steps should only add a paragraph")
+}
+
+test "a deadlock's steps end with the lock that it waits for" {
+  expect steps_paragraph(:locks_twice) == """
+    Their steps were:
+      began  thread  step  on  value
+      1      0       lock  0
+      1      0       lock  0   waits
+
+    """
+}
+
+test "the step that takes a queue over its cap is listed" {
+  expect steps_paragraph(:overfills_briefly) == """
+    Their steps were:
+      began  thread  step     on  value
+      1      0       enqueue  0   32 with payload 0 from thread 0
+      1      0       dequeue  0   32 with payload 0 from thread 0
+
+    """
+}
+
+test "a report says if its calls took no steps" {
+  sim.allow_panics(1)
+  expect steps_paragraph(each(:panics, :unlocks_free_lock, :delivers_forever))
+    == "They took no steps.\n"
+}
+
+test "or if their steps couldn't be had" {
+  expect describe_steps(none)
+    == "Their steps can't be shown, since the grader couldn't repeat the run.\n"
+}
+
+test "the blocked mask's steps show the mask" {
+  var trail = Trail.new()
+  trail.add(Step { began: 1, caller: 2, on: 3, access: :read_blocked(bit(5)) })
+  trail.add(Step { began: 1, caller: 2, on: 3, access: :write_blocked(bit(5) | bit(40)) })
+  expect describe_steps(trail) == """
+    Their steps were:
+      began  thread  step           on  value
+      1      2       read blocked   3   \{5}
+      1      2       write blocked  3   \{5 40}
+
+    """
 }

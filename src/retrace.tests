@@ -1,13 +1,16 @@
 // Tests that repeating a run lists the steps that the module took the first time.
 import sim
+import ./history { History }
 import ./kernel
 import ./misuse { Misbehaving, Misuse, short_patience }
+import ./report
 import ./scenario { CallLine }
 import ./scheduler { Turns }
 import ./signals { Delivery, Mask, Ordinary, Posting, Thread, bit }
-import ./steps { Access, Trail, Wanted }
+import ./steps { Access, Step, Trail, Wanted }
 import ./stress { Setup }
 import ./subsystem { Subsystem }
+import ./verdict
 
 const one_delivery = Setup {
   threads: 1,
@@ -37,22 +40,27 @@ test "a crashed run's steps leave out a misuse, and all that follows it" {
     and trail.latest.map(step => step.access) == steps_before_crash(misuse)
 }
 
-// What a module itself saw of its steps: each one's thread, the thread that it named, and its
-// value.
+// What a module itself saw of its steps, each with the calls that had returned by then.
 shared port Diary = Entries { add, all }
 
-type Entries { seen: List<(Thread, Thread, Access)> = [] }
+data Entry { step: Step, returned: Int }
 
-fn Entries.add(edit self, caller: Thread, on: Thread, access: Access) {
-  @seen.push((caller, on, access))
+type Entries { seen: List<Entry> = [] }
+
+fn Entries.add(edit self, entry: Entry) { @seen.push(entry) }
+
+fn Entries.all(self) -> List<Entry> { @seen }
+
+fn saw(on: Thread, access: Access) {
+  (record, caller) = (History.record(), Turns.running())
+  call = record.open[caller] else panic("a module only runs inside a call")
+  returned = record.histories.sum(history => history.size)
+  Diary.add(Entry { step: Step { began: call.began, caller, on, access }, returned })
 }
 
-fn Entries.all(self) -> List<(Thread, Thread, Access)> { @seen }
-
-fn saw(on: Thread, access: Access) { Diary.add(Turns.running(), on, access) }
-
-// It takes every kind of step, mostly without a lock, and not only on its call's receiver.
-data Diarist {}
+// It takes every kind of step, mostly without a lock, and not only on its call's receiver. It
+// may misuse the kernel, in the first reading of a mask after so many steps.
+data Diarist { misuses_at: Int? = none }
 
 Diarist is Subsystem {
   fn post(self, receiver: Thread, signal: Ordinary) {
@@ -86,6 +94,7 @@ Diarist is Subsystem {
   }
 
   fn pending(self, thread: Thread) -> Mask {
+    if @misuses_at is some(count) and History.record().steps >= count { _ = kernel.pending(99) }
     mask = kernel.pending(thread)
     saw(thread, :read_pending(mask))
     mask
@@ -104,6 +113,11 @@ fn every_step_of(run: stress.Run) -> Wanted {
   Wanted { receiver: none, others: Set.of(calls), run_steps: run.record.steps }
 }
 
+// A module can't see its own `lock` until it's granted.
+fn without_locks(listed: [Step]) -> List<Step> {
+  listed.filter(step => step.access is not :lock(_))
+}
+
 fn retraced(setup: Setup, wanted: Wanted) -> Trail {
   stress.retrace(Diarist {}, setup, wanted) else panic("nothing stops the repeat")
 }
@@ -116,11 +130,7 @@ test "the steps are what the module saw in the first run, in that order" (
   seen = Diary.all()
   listed = retraced(small(threads, seed), every_step_of(run)).latest
 
-  // A module can't see its own `lock` until it's granted.
-  expect listed
-      .filter(step => step.access is not :lock(_))
-      .map(step => (step.caller, step.on, step.access))
-    == seen
+  expect without_locks(listed) == seen.map(entry => entry.step)
 
   var asking = 0
   for step in listed {
@@ -158,4 +168,51 @@ test "a repeat that's stopped from outside lists nothing" with Diary = Entries {
   simulate(replay: "task_panic(History.begin, {each(1, 10)})", () => {
     expect stress.retrace(Diarist {}, setup, whole) is none
   })
+}
+
+// Reads a report as a student would. Returns when each call that it shows began, and when the
+// marked one ended.
+fn calls_shown(text: Str) -> (Set<Int>, Int?) {
+  var shown = Set<Int>(), marked_end: Int? = none
+  for line in text.lines() {
+    match line.words().list() {
+      [">", began, ended, ..] => {
+        shown.add(number_in(began))
+        marked_end = number_in(ended)
+      }
+      ["thread", _, "since", began, ..] => shown.add(number_in(began))
+      [began, ..] if began.to_int() is some(tick) => shown.add(tick)
+      else => {}
+    }
+  }
+
+  (shown, marked_end)
+}
+
+fn number_in(word: Str) -> Int { word.trim_suffix(":").to_int() else panic("it isn't a tick") }
+
+test "a report's steps are those of the calls that it shows, until the marked one ends" (
+  threads: Few,
+  seed: stress.Seed,
+  misuses_at: u8?,
+) with Diary = Entries {} {
+  module = Diarist { misuses_at: misuses_at.map(count => Int(count)) }
+  setup = Setup { threads: 2 * threads, cap: 2, calls: :drawn(15), seed }
+  run = stress.run(module, setup)
+  seen = Diary.all()
+  problem = verdict.find_problem(setup.cap, run) else return
+  found = report.failure(setup, run.record, problem)
+
+  (shown, marked_end) = calls_shown(found.text())
+  ends = run.record.histories.flat_map(history => history.map(call => call.ended)).sorted()
+  returned_before_mark = marked_end.map(tick => ends.count(other => other < tick)) else ends.size
+  expected = seen
+    .filter(entry => shown.has(entry.step.began) and entry.returned <= returned_before_mark)
+    .map(entry => entry.step)
+
+  trail = stress.retrace(module, setup, found.wanted) else panic("nothing stops the repeat")
+  listed = without_locks(trail.latest)
+  expect trail.latest.all(step => shown.has(step.began))
+  expect listed == if trail.is_cut { expected.last_items(listed.size) } else { expected[..] }
+  expect not trail.is_cut or trail.latest.size == 200
 }
