@@ -1,9 +1,18 @@
 // Records the calls of a run as they begin and end, and any of their kernel steps that are wanted.
 import ./calls { Answer, Call, Request }
 import ./signals { Thread }
-import ./steps { Access, Step, Trail, Wanted }
+import ./steps { Access, Step, Trail, Watch }
 
-pub shared port History = Recorder { reset, begin, end, note_overflow, note_step, record, trail }
+pub shared port History = Recorder {
+  reset,
+  begin,
+  end,
+  note_overflow,
+  is_watching,
+  note_step,
+  record,
+  trail,
+}
 
 default History = Recorder.new(threads: 0)
 
@@ -20,14 +29,14 @@ pub data Record {
   open: List<OpenCall?>,
   // The first one, if there were any.
   overflow: Overflow? = none,
-  // How many kernel steps the calls took.
-  steps: Int = 0,
+  // How many kernel steps the calls took, if they were counted.
+  steps: Int? = none,
 }
 
 pub type Recorder {
   so_far: Record,
   clock: Int = 0,
-  wanted: Wanted? = none,
+  watch: Watch = :nothing,
   listed: Trail = Trail.new(),
 }
 
@@ -37,9 +46,10 @@ fn Recorder.new(threads: Size) -> Recorder {
   }
 }
 
-fn Recorder.reset(edit self, threads: Size, take wanted: Wanted?) {
+fn Recorder.reset(edit self, threads: Size, take watch: Watch) {
   self = Recorder.new(threads)
-  @wanted = wanted
+  if watch is not :nothing { @so_far.steps = 0 }
+  @watch = watch
 }
 
 fn Recorder.record(self) -> Record uses nothing { @so_far }
@@ -61,19 +71,23 @@ fn Recorder.note_overflow(edit self, caller: Thread, queue: Thread) {
   if @so_far.overflow is none { @so_far.overflow = Overflow { call, queue } }
 }
 
+fn Recorder.is_watching(self) -> Bool uses nothing { @watch is not :nothing }
+
 // Returns true if steps are wanted, and the last of them has now been taken.
 fn Recorder.note_step(edit self, caller: Thread, on: Thread, access: Access) -> Bool {
-  @so_far.steps += 1
-  wanted = @wanted else return false
+  edit taken = @so_far.steps else return false
+  taken += 1
+  :list(wanted) = @watch else return false
   call = @so_far.open[caller] else panic("a module only runs inside a call")
   if wanted.has(call.receiver, call.began, now: @clock) {
     @listed.add(Step { began: call.began, caller, on, access })
   }
 
-  wanted.is_over(@so_far.steps, now: @clock)
+  wanted.is_over(taken, now: @clock)
 }
 
 // Returns none if the run hasn't got as far as the last step that's wanted.
 fn Recorder.trail(self) -> Trail? uses nothing {
-  if (try @wanted).is_over(@so_far.steps, now: @clock) { @listed } else { none }
+  :list(wanted) = @watch else return none
+  if wanted.is_over(try @so_far.steps, now: @clock) { @listed } else { none }
 }

@@ -90,5 +90,6 @@ fn step(thread: Thread) {
 
 // A run that's only repeated for its steps ends with the last one that's wanted.
 fn note(thread: Thread, access: Access) {
+  if not History.is_watching() { return }
   if History.note_step(Turns.running(), thread, access) { scheduler.abandon() }
 }

@@ -1,6 +1,6 @@
 // Tests that repeating a run lists the steps that the module took the first time.
 import sim
-import ./history { History }
+import ./history { History, Record }
 import ./kernel
 import ./misuse { Misbehaving, Misuse, short_patience }
 import ./report
@@ -9,6 +9,7 @@ import ./scheduler { Turns }
 import ./signals { Delivery, Mask, Ordinary, Posting, Thread, bit }
 import ./steps { Access, Step, Trail, Wanted }
 import ./stress { Setup }
+import ./student { Student }
 import ./subsystem { Subsystem }
 import ./verdict
 
@@ -21,6 +22,8 @@ const one_delivery = Setup {
 
 const posting = Posting { signal: 32, sender: 0, payload: 0 }
 
+fn steps_in(record: Record) -> Int { record.steps else panic("the run counts its steps") }
+
 table steps_before_crash(misuse: Misuse) -> List<Access> {
   :locks_twice                   => [:lock(waits: false), :lock(waits: true)]
   :keeps_lock                    => [:lock(waits: false)]
@@ -32,10 +35,10 @@ table steps_before_crash(misuse: Misuse) -> List<Access> {
 test "a crashed run's steps leave out a misuse, and all that follows it" {
   sim.allow_panics(2)  // A run that's out of memory is tried twice, and a spin is repeated.
   misuse = each(Misuse.all.filter(one => one is not :overfills_briefly | :delivers_forever))
-  run = stress.run(Misbehaving { misuse }, one_delivery, short_patience)
+  run = stress.run(Misbehaving { misuse }, one_delivery, short_patience, counts_steps: true)
   expect run.crash is not none
 
-  wanted = Wanted { receiver: 0, run_steps: run.record.steps }
+  wanted = Wanted { receiver: 0, run_steps: steps_in(run.record) }
   expect stress.retrace(Misbehaving { misuse }, one_delivery, wanted, short_patience) is some(trail)
     and trail.latest.map(step => step.access) == steps_before_crash(misuse)
 }
@@ -94,7 +97,7 @@ Diarist is Subsystem {
   }
 
   fn pending(self, thread: Thread) -> Mask {
-    if @misuses_at is some(count) and History.record().steps >= count { _ = kernel.pending(99) }
+    if @misuses_at is some(count) and steps_in(History.record()) >= count { _ = kernel.pending(99) }
     mask = kernel.pending(thread)
     saw(thread, :read_pending(mask))
     mask
@@ -110,7 +113,7 @@ fn small(threads: Few, seed: stress.Seed) -> Setup {
 
 fn every_step_of(run: stress.Run) -> Wanted {
   calls = run.record.histories.flat_map(history => history.map(call => call.began))
-  Wanted { receiver: none, others: Set.of(calls), run_steps: run.record.steps }
+  Wanted { receiver: none, others: Set.of(calls), run_steps: steps_in(run.record) }
 }
 
 // A module can't see its own `lock` until it's granted.
@@ -126,7 +129,7 @@ test "the steps are what the module saw in the first run, in that order" (
   threads: Few,
   seed: stress.Seed,
 ) with Diary = Entries {} {
-  run = stress.run(Diarist {}, small(threads, seed))
+  run = stress.run(Diarist {}, small(threads, seed), counts_steps: true)
   seen = Diary.all()
   listed = retraced(small(threads, seed), every_step_of(run)).latest
 
@@ -155,7 +158,7 @@ test "a repeat ends at the first run's last step, wherever a limit on time put t
   stop: u8,
 ) with Diary = Entries {} {
   setup = small(threads, seed)
-  whole = every_step_of(stress.run(Diarist {}, setup))
+  whole = every_step_of(stress.run(Diarist {}, setup, counts_steps: true))
   run_steps = Int(stop) % whole.run_steps
   expect retraced(setup, Wanted { ..whole, run_steps }).latest
     == retraced(setup, whole).latest[..run_steps]
@@ -163,7 +166,7 @@ test "a repeat ends at the first run's last step, wherever a limit on time put t
 
 test "a repeat that's stopped from outside lists nothing" with Diary = Entries {} {
   setup = small(3, seed: 1)
-  whole = every_step_of(stress.run(Diarist {}, setup))
+  whole = every_step_of(stress.run(Diarist {}, setup, counts_steps: true))
   _ = retraced(setup, whole)
   simulate(replay: "task_panic(History.begin, {each(1, 10)})", () => {
     expect stress.retrace(Diarist {}, setup, whole) is none
@@ -198,7 +201,7 @@ test "a report's steps are those of the calls that it shows, until the marked on
 ) with Diary = Entries {} {
   module = Diarist { misuses_at: misuses_at.map(count => Int(count)) }
   setup = Setup { threads: 2 * threads, cap: 2, calls: :drawn(15), seed }
-  run = stress.run(module, setup)
+  run = stress.run(module, setup, counts_steps: true)
   seen = Diary.all()
   problem = verdict.find_problem(setup.cap, run) else return
   found = report.failure(setup, run.record, problem)
@@ -210,9 +213,16 @@ test "a report's steps are those of the calls that it shows, until the marked on
     .filter(entry => shown.has(entry.step.began) and entry.returned <= returned_before_mark)
     .map(entry => entry.step)
 
-  trail = stress.retrace(module, setup, found.wanted) else panic("nothing stops the repeat")
+  wanted = found.wanted else panic("the run counted its steps")
+  trail = stress.retrace(module, setup, wanted) else panic("nothing stops the repeat")
   listed = without_locks(trail.latest)
   expect trail.latest.all(step => shown.has(step.began))
   expect listed == if trail.is_cut { expected.last_items(listed.size) } else { expected[..] }
   expect not trail.is_cut or trail.latest.size == 200
+}
+
+test "counting its steps doesn't change a run" (threads: Few, seed: stress.Seed) {
+  counted = stress.run(Student {}, small(threads, seed), counts_steps: true)
+  expect stress.run(Student {}, small(threads, seed)).record
+    == Record { ..counted.record, steps: none }
 }

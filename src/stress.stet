@@ -8,7 +8,7 @@ import ./memory { Memory }
 import ./scenario { CallLine }
 import ./scheduler { Fault, Halted, Turns }
 import ./signals { Thread }
-import ./steps { Trail, Wanted }
+import ./steps { Trail, Wanted, Watch }
 import ./subsystem { Subsystem }
 import ./workload { Action }
 
@@ -96,9 +96,16 @@ fn has_room_for_calls(setup: Setup) -> Bool {
   runtime.reserve(Size.of(bytes) else return false, is_lasting: false) is not none
 }
 
-pub fn run(module: any Subsystem, setup: Setup, patience: Patience = Patience {}) -> Run {
+// `retrace` needs a run whose steps were counted.
+pub fn run(
+  module: any Subsystem,
+  setup: Setup,
+  patience: Patience = Patience {},
+  counts_steps: Bool = false,
+) -> Run {
   if not has_room_for_calls(setup) { fail TooLarge { setup } }
-  first = run_once(module, setup, patience)
+  watch: Watch = if counts_steps { :count } else { :nothing }
+  first = run_once(module, setup, patience, watch)
   if not first.is_out_of_memory() { return first }
 
   // A stop doesn't say whether the run's limit was reached or the process's. So the module is only
@@ -106,7 +113,7 @@ pub fn run(module: any Subsystem, setup: Setup, patience: Patience = Patience {}
   // the limit, and if the run is then stopped again.
   has_room = runtime.reserve(3 * patience.memory_limit(setup), is_lasting: false) is not none
   if has_room {
-    second = run_once(module, setup, patience)
+    second = run_once(module, setup, patience, watch)
     if second.is_out_of_memory() { return second }
   }
 
@@ -128,22 +135,22 @@ pub fn retrace(
   if wanted.run_steps == 0 { return Trail.new() }
 
   generous = Patience { ..patience, cpu: patience.cpu * 4, memory: patience.memory * 2 }
-  History.reset(0, wanted: none)  // A repeat that can't even begin mustn't find an earlier trail.
-  tasks.isolated(() => _ = play(module, setup, generous, wanted)) catch _ {}
+  History.reset(0, :nothing)  // A repeat that can't even begin mustn't find an earlier trail.
+  tasks.isolated(() => _ = play(module, setup, generous, :list(wanted))) catch _ {}
   History.trail()
 }
 
-fn run_once(module: any Subsystem, setup: Setup, patience: Patience) -> Run {
-  cause = play(module, setup, patience, wanted: none)
+fn run_once(module: any Subsystem, setup: Setup, patience: Patience, watch: Watch) -> Run {
+  cause = play(module, setup, patience, watch)
   crash = cause.map(found => Crash { thread: Turns.running(), cause: found })
   Run { record: History.record(), crash }
 }
 
-fn play(module: any Subsystem, setup: Setup, patience: Patience, wanted: Wanted?) -> Cause? {
+fn play(module: any Subsystem, setup: Setup, patience: Patience, watch: Watch) -> Cause? {
   (scripts, rng) = setup.prepare()
   Memory.reset(setup.threads, setup.cap, room: patience.postings + setup.call_count())
-  History.reset(setup.threads, wanted)
-  Turns.reset(rng, patience.steps * setup.threads, is_timed: wanted is none)
+  History.reset(setup.threads, watch)
+  Turns.reset(rng, patience.steps * setup.threads, is_timed: watch is not :list(_))
 
   limits = tasks.Limits { cpu: :per_slice(patience.cpu), memory: patience.memory_limit(setup) }
   contain(limits, () => run_scripts(module, scripts))

@@ -61,7 +61,7 @@ expect_refused 'student uses src/scheduler.Turns' 'import ./scheduler { Turns }'
 expect_refused 'student uses src/scheduler.enter' 'import ./scheduler' \
   'scheduler.enter(:calls(receiver))'
 expect_refused 'student uses src/history.History' 'import ./history { History }' \
-  'History.reset(1, none)'
+  'History.reset(1, :nothing)'
 expect_refused 'student uses src/stress.run' 'import ./stress { Setup }' \
   '_ = stress.run(self, Setup { threads: 1, cap: 0, calls: :drawn(1), seed: 0 }) catch _ {}'
 expect_refused 'student uses src/stress.retrace' 'import ./steps { Wanted }
@@ -71,9 +71,8 @@ expect_refused 'student uses src/grade' 'import ./grade
 import ./plan' '_ = grade.grade(self, plan.parse("", 0)) catch _ {}'
 expect_refused 'student uses src/shrink' 'import ./shrink { Failure }
 import ./report { Report }
-import ./steps { Wanted }
 import ./stress { Setup }' '_ = shrink.shrink(self, Failure { setup, way: none, report: blank })' '
-const blank = Report { details: "", plan: "", wanted: Wanted { receiver: none, run_steps: 0 } }
+const blank = Report { details: "", plan: "", wanted: none }
 const setup = Setup { threads: 1, cap: 0, calls: :drawn(1), seed: 0 }'
 expect_refused 'student uses tasks' 'import tasks' '_ = tasks.yield_now()'
 expect_refused 'accesses `student.Tally`' '' 'Tally.add()' '
@@ -85,7 +84,7 @@ fn Counter.add(edit self) { @count += 1 }'
 # Standing in for the grader's own state, here so that a queue can go over its cap unseen
 expect_refused 'student uses src/history.History.implement' 'import ./calls { Answer, Request }
 import ./history { History, Record }
-import ./steps { Access, Trail, Wanted }' 'with History = Quiet {} { overfill(receiver) }' '
+import ./steps { Access, Trail, Watch }' 'with History = Quiet {} { overfill(receiver) }' '
 fn overfill(thread: Thread) {
   kernel.lock(thread)
   kernel.enqueue(thread, Posting { signal: 32, sender: 0, payload: 0 })
@@ -94,10 +93,11 @@ fn overfill(thread: Thread) {
 }
 type Quiet {}
 Quiet is History {
-  fn reset(self, _threads: Size, take _wanted: Wanted?) {}
+  fn reset(self, _threads: Size, take _watch: Watch) {}
   fn begin(self, _caller: Thread, _receiver: Thread, _request: Request) {}
   fn end(self, _caller: Thread, _answer: Answer) {}
   fn note_overflow(self, _caller: Thread, _queue: Thread) {}
+  fn is_watching(self) -> Bool { false }
   fn note_step(self, _caller: Thread, _on: Thread, _access: Access) -> Bool { false }
   fn record(self) -> Record { Record { histories: [], open: [] } }
   fn trail(self) -> Trail? { none }
