@@ -147,13 +147,17 @@ expect_failed 'used too much memory' '' \
 expect_failed 'panicked at src/student.stet' '' '_ = deep(signal)' '
 fn deep(n: Int) -> Int { if n < 0 { 0 } else { deep(n + 1) + deep(n + 2) } }'
 
-# A module that fails unrun has nothing to shrink.
+# A module that fails unrun has nothing to shrink, and no steps.
 expect_failed 'has an atomic block' 'import ./memory { Memory }' \
   'atomic Memory { if signal > 0 { panic("no") } }'
 code=0
 ./grader "$project/course.plan" --shrink > shrunk || code=$?
 test "$code" = 1
 diff out shrunk
+code=0
+./grader "$project/course.plan" --steps > listed || code=$?
+test "$code" = 1
+diff out listed
 
 # A correct module that only speaks of atomic steps passes.
 write_module '' 'if signal > 31 { panic("an atomic update of {receiver}") }'

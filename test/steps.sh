@@ -1,0 +1,96 @@
+#!/bin/sh
+# Lists the steps behind failures that take a real clock, a real stack or a real size.
+set -eu
+
+project=$(dirname "$0")/..
+cp -R "$project/package.stet" "$project/src" .
+
+# It's the worked solution, but the signal that's posted chooses a mistake to make first.
+awk '{ print } /fn post\(/ { print "    go_wrong(receiver, signal)" }' \
+  "$project/src/student.stet" > src/student.stet
+cat >> src/student.stet <<'END'
+
+fn go_wrong(thread: Thread, signal: Ordinary) {
+  match signal {
+    1 => count_slowly(thread)
+    2 => loop { _ = kernel.blocked(thread) }
+    3 => {
+      var odd = kernel.blocked(thread) | 1
+      while odd != 0 { odd = odd *% 3 +% 2 }
+    }
+    4 => {
+      var lists = List<List<Int>>()
+      loop { lists.push(List.filled(100_000, kernel.queue_size(thread))) }
+    }
+    5 => _ = recurse(thread)
+    6 => for _ in 0..50_000 { _ = kernel.blocked(thread) }
+    7 => panic("seven")
+    else => {}
+  }
+}
+
+fn count_slowly(thread: Thread) {
+  loop {
+    count = kernel.queue_size(thread)
+    trace(count)
+    var odd = u64(count) | 1
+    for _ in 0..5_000_000 { odd = odd *% odd +% 2 }
+    kernel.enqueue(thread, Posting { signal: 32, sender: thread, payload: u8.wrap(odd) })
+  }
+}
+
+fn recurse(thread: Thread) -> Mask {
+  if kernel.blocked(thread) != 0 { 0 } else { (recurse(thread) *% 3) ^ recurse(thread) }
+}
+END
+stet build --dev -o grader > out 2>&1 || { cat out; exit 1; }
+
+# Takes the paragraph's first line, and a command that grades the file `plan`. With --steps, it has
+# to fail with that paragraph, and print nothing else that's new.
+expect_steps() {
+  heading=$1
+  shift
+  "$@" plan > plain 2> err || true
+  code=0
+  "$@" plan --steps > out 2> err || code=$?
+  if [ "$code" != 1 ] || ! grep -qxF -- "$heading" out; then
+    echo "$*: expected exit code 1 and '$heading', but got $code: $(head plan; tail out err)"
+    exit 1
+  fi
+
+  sed "/^$heading\$/,/^\$/d" out | diff plain -
+}
+
+# Only the clock stops this one, so no two runs of it take the same number of steps. It traces each
+# count that it reads, and starts again from 0 as the run is repeated.
+printf 'threads 1\ncaps 1000000\nseeds 1\n0: post 1 to 0\n' > plan
+code=0
+./grader plan --steps > out 2> err || code=$?
+test "$code" = 1
+grep -qF 'FAILED: the threads keep taking steps' out
+last_read=$(grep -oE 'count = [0-9]+' err | awk '$3 == 0 && NR > 1 { exit } { last = $3 } END { print last }')
+test "$last_read" -gt 0
+test "$(awk '/read queue size/ { last = $NF } END { print last }' out)" = "$last_read"
+
+for mistake in '2 Their last 200 steps were:' '3 Their steps were:' '4 Their steps were:' \
+  '5 Their last 200 steps were:' '7 They took no steps.'; do
+  printf 'threads 2\ncaps 1\nseeds 1\n0: post %s to 1\n' "${mistake%% *}" > plan
+  expect_steps "${mistake#* }" ./grader
+done
+
+# These calls take 2,000,000 steps, which wouldn't fit if they were all kept.
+{ printf 'threads 1\ncaps 1\nseeds 1\n'; yes '0: post 6 to 0' | head -n 40; } > plan
+STET_MEMORY=32M ./grader plan --steps > out
+grep -q '^PASSED: 1 run' out
+echo '0: post 7 to 0' >> plan
+expect_steps 'Their last 200 steps were:' env STET_MEMORY=32M ./grader
+
+# The report shows some 10,000 calls, of a run of 50,000.
+printf 'threads 1000\ncaps 5000\nseeds 1-4\n' > plan
+expect_steps 'Their last 200 steps were:' "$PROGRAM" --flaw wasted-slot
+
+# A shrunk report's plan repeats its steps too.
+printf 'threads 4\ncaps 2\nseeds 1-100\n' > plan
+expect_steps 'Their steps were:' "$PROGRAM" --flaw unlocked-post --shrink
+sed '1,/^This plan repeats/d' out | "$PROGRAM" - --flaw unlocked-post --steps > repeated || true
+sed '$d' out | diff - repeated
