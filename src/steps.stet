@@ -42,18 +42,31 @@ pub fn Wanted.is_over(self, steps_taken: Int, now: Int) -> Bool {
 
 fn Wanted.is_past(self, now: Int) -> Bool { @until is some(tick) and now >= tick }
 
-pub const most_listed = 200
+const most_listed = 200
 
 // The last steps of a list that may be far too long to keep.
-pub type Trail { pub readonly latest: List<Step> = [], pub readonly is_cut: Bool = false }
+pub type Trail {
+  pub readonly latest: List<Step> = [],
+  pub readonly is_cut: Bool = false,
+  added: ProofOnly<List<Step>> = proof_only([]),
+}
+  claim @latest == @added.last_items(200)
+  claim @is_cut == (@added.size > 200)
 
-pub fn Trail.new() -> Trail { Trail {} }
+pub fn Trail.new() -> Trail {
+  claim result.added.is_empty()
+
+  Trail {}
+}
 
 pub fn Trail.add(edit self, step: Step) {
+  claim @added == old @added + [step]
+
   if @latest.size == most_listed {
     _ = @latest.remove(0)
     @is_cut = true
   }
 
   @latest.push(step)
+  @added = proof_only(@added + [step])
 }
