@@ -97,6 +97,33 @@ hangs, eats memory, floods the queues or doesn't fit in the machine. The last li
 first failure that's a hang, a flood or eaten memory is never shrunk. Trials may print call stacks
 on standard error. The grade and the exit code never change.
 
+## Steps
+
+With `--steps`, a failure's report also shows where its calls' accesses crossed:
+
+    $ printf 'threads 2\ncaps 0\nseeds 3\n0: post 28 to 1\n1: post 31 to 1\n' |
+        tmp/main - --flaw unlocked-post --steps
+    …
+    Their steps were:
+      began  thread  step           on  value
+      2      1       read pending   1   {}
+      1      0       read pending   1   {}
+      1      0       write pending  1   {28}
+      2      1       write pending  1   {31}
+    …
+
+These are the kernel steps of the calls that the report shows, returned or not, in the order taken.
+They stop where the marked call ends, or with the run if none is marked. Of more than 200, only the
+last 200 are shown. `began` and `thread` are the call's, and `on` is the thread that the step names.
+
+The value is the mask or the posting, or for `read queue` and `read queue size` the number of
+postings. A `lock` is listed once, when it's asked for, with `waits` if it's held. A step that
+misuses the kernel isn't listed. Nor is reading the cap, or the sample flaws' blocking and
+unblocking, which bypass the kernel.
+
+With `--shrink`, the steps are those of the run that's reported. `--steps` makes every run about a
+sixth slower, and repeats the reported one, so a hang takes twice as long to report.
+
 ## Writing a module
 
 A module is a record `Student` with the six calls in src/subsystem.stet. It keeps its state in the
@@ -129,6 +156,9 @@ These are **proved** of the judge, which decides whether a history is explained:
 One thing is **proved** of shrinking: its search (src/cuts.stet) only leaves calls out of the list
 that it's given, keeps the others in order, and keeps at least one.
 
+One thing is **proved** of `--steps`: its list (src/steps.stet) holds exactly the last 200 steps that
+it was given, or all if there were fewer, in order, and knows whether there were more.
+
 The proofs stop there, and say nothing of a judge that panics or never finishes. The rest is only
 **tested**:
 
@@ -146,6 +176,9 @@ The proofs stop there, and say nothing of a judge that panics or never finishes.
 - A shrunk report comes from the first failing run's calls, fails the same way on its lowest seed,
   repeats exactly from its plan, and has no call to spare unless it stopped early. Each reason to
   stop early is tried, and leaves the grade as it was.
+- The steps that are listed are those of the report's calls, and match what the module itself saw in
+  the reported run. They end with that run even if the clock stopped it (test/steps.sh), and the
+  rest of the report is as it is without `--steps`.
 - A module that crashes, hangs, eats memory or floods the queues is reported, and its cleanups don't
   change the report. One that prints, exits, borrows the course's module, goes round the kernel or
   provides one of the grader's ports doesn't build (test/confinement.sh).
