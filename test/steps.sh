@@ -73,10 +73,14 @@ test "$last_read" -gt 0
 test "$(awk '/read queue size/ { last = $NF } END { print last }' out)" = "$last_read"
 
 for mistake in '2 Their last 200 steps were:' '3 Their steps were:' '4 Their steps were:' \
-  '5 Their last 200 steps were:' '7 They took no steps.'; do
+  '7 They took no steps.'; do
   printf 'threads 2\ncaps 1\nseeds 1\n0: post %s to 1\n' "${mistake%% *}" > plan
   expect_steps "${mistake#* }" ./grader
 done
+
+# This many threads may take enough steps for one of them to run out of stack.
+printf 'threads 200\ncaps 1\nseeds 1\n0: post 5 to 1\n' > plan
+expect_steps 'Their last 200 steps were:' ./grader
 
 # These calls take 2,000,000 steps, which wouldn't fit if they were all kept.
 { printf 'threads 1\ncaps 1\nseeds 1\n'; yes '0: post 6 to 0' | head -n 40; } > plan
