@@ -134,38 +134,41 @@ block fails. NOTES.md says how the spec is read where it leaves room.
 
 ## What's proved, and what's tested
 
-These are **proved** of the judge, which decides whether a history is explained:
+The judge decides whether a history is explained, by searching for a sequential order of its calls.
+These are **proved** of the judge. Nothing is proved of any module, even the course's own.
 
-- **The sequential rules** (src/inbox.stet). Posting an ordinary signal sets its pending bit, a
-  second posting changes nothing, and only its delivery clears it. The queue never holds more than
-  its cap. A posting is refused exactly when the queue is full, and then changes nothing. A queued
-  signal is pending exactly while a posting of it is waiting. A delivery takes the lowest signal
-  that's pending and unblocked whenever there is one, and uses up nothing else.
-- **Each sender's order** (src/sender_order.stet). A sender's nth delivery of a queued signal has to
-  carry its nth accepted posting of that signal, payload and all.
+- **The rules that it judges by** (src/inbox.stet). Posting an ordinary signal sets its pending bit,
+  a second posting changes nothing, and only its delivery clears it. The queue never holds more than
+  its cap. A queued posting is refused exactly when the queue is full, and then changes nothing. A
+  queued signal is pending exactly while a posting of it is waiting. A delivery takes the lowest
+  signal that's pending and unblocked whenever there is one, and uses up nothing else.
+- **Each sender's order** (src/sender_order.stet). One sender's accepted postings of one queued
+  signal have to arrive in the order posted, with their payloads.
 - **Each step of the search** (src/judge.stet). A call is only tried next in an order once every
   call that ended before it began is in the order. It's then added exactly when the spec's rules
   (src/rules.stet) and its sender's order allow its answer. An order only counts as complete once it
   has every call.
-- **What an explained history can't have** (src/order.stet): a queue over its cap, an ordinary signal
+- **What a complete order can't have** (src/order.stet): a queue over its cap, an ordinary signal
   that's delivered more often than it was posted, or a sender's posting of a signal that arrives
-  twice, altered, or ahead of an earlier one.
-- **The verdict** (src/verdict.stet). A run passes exactly when it didn't crash, no queue went over
-  its cap, and the search explained every receiver's history.
+  twice, altered, or ahead of an earlier one of that signal.
+- **The verdict** (src/verdict.stet). A run passes exactly when no crash and no queue over its cap
+  was recorded, and the search objected to no receiver's history.
 
 One thing is **proved** of shrinking: its search (src/cuts.stet) only leaves calls out of the list
-that it's given, keeps the others in order, and keeps at least one.
+that it's given, keeps the others in order, and keeps at least one. That the printed scenario is
+that list is only tested.
 
 One thing is **proved** of `--steps`: its list (src/steps.stet) holds exactly the last 200 steps that
 it was given, or all if there were fewer, in order, and knows whether there were more.
 
-The proofs stop there, and say nothing of a judge that panics or never finishes. The rest is only
-**tested**:
+The proofs stop there, and say nothing of a judge that panics or never finishes. So it isn't proved
+that a wrong history always fails, or that a correct module always passes. The rest is only
+**tested**, and REVIEWS.md has cases that the tests miss:
 
-- That the search as a whole only strings those steps together, that the orders which it skips
-  couldn't have helped, and which call it blames. It's compared with a plain model that tries every
-  order.
-- That a history records what the module really did, and that every run of a plan is judged.
+- That the search as a whole finds a complete order exactly when there is one, and which call it
+  blames. It's compared with a plain model that tries every order.
+- That a run's record has what the module really did, including any crash or queue over its cap.
+  That every run of a plan is judged, and that its verdict is the one that's printed.
 - The reference module and the worked solution pass on generated runs, by the grader and by an
   independent checker. Their caps and queued pending bits are checked at every simulated step, and
   the reference's ordinary bits after every call. A correct module of another design passes too.
