@@ -78,3 +78,83 @@ These gaps are named in README.md, and each could hurt a grade.
 - **A slow module can hold up a batch, and then has no grade.** One whose `post` computes for about a
   tenth of a second passes short plans. It hadn't finished course.plan after a minute, nor five runs
   of 64 threads after 200 s. When `timeout` ends it, nothing says how far it got.
+
+## 2027-01-07, a second review, at 0ecf069
+
+The code hasn't changed, so the five bugs above are still open. These are numbered after them.
+
+### What I tried
+- Scenarios that leave the judge many orders to choose from, since the first review's were random.
+- 18 variants of the worked solution on course.plan, with races, crossed locks, wrong caps and
+  mistakes at a single signal, payload or thread. It failed 16. The other two, as I read them, give
+  only answers that an order explains. Seven of the 16, with `--shrink --steps` on course.plan and at
+  200 threads, gave reports that repeat from their plans. A module of six `panic("todo")`s shrinks
+  in under a second at 10,000 threads.
+- A module's code that runs outside its calls: field defaults, `where` clauses, cleanups that loop,
+  and its own `default` for a port. Also `embed`, and terminal escapes in a panic's message.
+- Stopping and resuming the grader mid-plan, 1,000,000 runs in one plan (memory stays flat), and odd
+  command lines and plan files.
+
+### Bugs
+All were built with `stet build`.
+
+**6. A scenario of two threads and 126 calls can use up the memory, and gets no grade.** Thread 1
+posts each ordinary signal twice, from 31 down, while thread 0 takes deliveries:
+
+    plan() {  # takes the highest signal and the seeds
+      printf 'threads 2\ncaps 2\nseeds %s\n' "$2"
+      for s in $(seq "$1" -1 1); do
+        printf '1: post %s to 0\n1: post %s to 0\n0: deliver\n0: post 31 to 0\n' "$s" "$s"
+      done
+      printf '1: post 40 with payload 1 to 0\n1: post 40 with payload 2 to 0\n'
+    }
+    plan 31 1 | STET_MEMORY=16G tmp/main - --flaw newest-first
+
+It should fail at once with a report and exit with 1, since payload 2 arrives before payload 1. No
+more than two calls ever overlap, and README.md says that a limit of 8 "keeps the search short enough
+to always finish", and that judging takes some ten times 700 bytes a call. Each time, it took 14 GB
+and over 20 s, printed no report, and exited with 3:
+
+    sigstress: no grade, since a run was stopped: the work ran out of memory
+
+The cost nearly doubles with each signal: `plan 12 1` is reported in 17 MB, `plan 20 1` in 700 MB and
+`plan 24 1` in 7.9 GB. It isn't a rare schedule. With 31 signals, 12 of the seeds from 1 to 16 were
+near or past 5 GB when I stopped them at 8 s, and the other four took at least 600 MB.
+
+A correct module loses its grade too. Add `_ = kernel.pending(thread)` after the `unlock` in the
+worked solution's `deliver`, which changes no answer, and it still passes course.plan. It should
+pass `plan 31 1-100` in well under a second, as the worked solution does. It ran out of memory and
+exited with 3, and did so with 16 GB even without the plan's last two lines. 12,000 drawn runs of
+that module stayed under 8 MB, so I've only seen this with written calls.
+
+**7. A module with a `where` clause on `Student` can crash or hang the grader.** In the worked
+solution, replace `pub data Student {}` with this, which is off by one, and grade it on course.plan:
+
+    pub data Student { order: List<Int> = [1, 2, 3] } where is_sorted(order)
+
+    fn is_sorted(xs: [Int]) -> Bool {
+      for i in 0..xs.size { if xs[i] > xs[i + 1] { return false } }
+      true
+    }
+
+By rule 7 in NOTES.md it should get a report and exit with 1, or else not build. It builds, prints
+nothing on standard output, and exits with 101, a code that README.md doesn't list. Standard error
+has `stopped: Index at src/student.stet:65`. With an endless loop in the clause's function, the
+grader had printed nothing when `timeout` ended it after 20 s, though a hang's limit is 2 s.
+
+### For the owner to decide
+- **A module can read the course's files, and show them to its author in the report.** README.md
+  says that one which borrows the course's module doesn't build, but it may `embed` a file from the
+  project. I added these to the worked solution, the last two at the top of `post`:
+
+      const source: Str = embed "reference.stet"
+
+      for at in 0..source.size / 4 { kernel.set_blocked(receiver, source.bytes.be32(at * 4) else 0) }
+      if signal > 0 { panic("x") }
+
+  With `--steps`, on `threads 1`, `caps 0`, `seeds 1` and `0: post 5 to 0`, the report's masks spelled
+  out the last 800 bytes of src/reference.stet, with all of its `deliver` logic. That matters if
+  students see their reports but not the grader's source. A file outside the project is refused.
+- **STET_MEMORY doesn't limit the reading of a plan.** A plan of 1.5 GB took 1.5 GB with
+  STET_MEMORY=256M. Given /dev/zero as its plan, with STET_MEMORY=1G, the grader ran until it was
+  killed (exit 137). It takes a wrong file to see this.
