@@ -1,11 +1,7 @@
 # Notes
 
 ## Open questions about the spec
-- **What if `--steps` can't get a failed run's steps?** A run can take far more steps than fit in
-  memory, so the grader gets them by repeating the run, once it knows which calls the report shows.
-  The machine could stop that repeat, say for lack of memory. Part of a list would mislead, and the
-  grade mustn't change, so the paragraph is then `Their steps can't be shown, since the grader
-  couldn't repeat the run.`
+None.
 
 ## Rules that must always hold
 1. A correct module is never failed, and a history that no sequential order explains is never
@@ -18,7 +14,7 @@
 5. A sender's postings of a queued signal each arrive once, with their payloads, in the order in
    which it posted them.
 6. The same thread count, cap, seed and calls, whether drawn or written, give the same history, so a
-   student can repeat a failure.
+   student can repeat a failure. The exceptions are in rule 14.
 7. A module that crashes, hangs or eats memory gets a report. It doesn't take the grader with it.
 8. A shrunk report is true: its plan, run without `--shrink`, prints that same report but for the
    last line.
@@ -33,7 +29,11 @@
 12. A list of steps is true: each value is what the module really read or wrote in the reported run,
     in that order. That holds even if a limit on time ended the run.
 13. `--steps` only adds its paragraph to the report of a failed run. It never changes a grade, an
-    exit code or any other line.
+    exit code or any other line. If the steps can't be had, since the machine stopped the repeat of
+    the run, the grade stands, and the paragraph is `Their steps can't be shown, since the grader
+    couldn't repeat the run.`
+14. A module that's right at a limit on CPU time may fall on either side of it. One that both hangs
+    and eats memory may be reported for either, and on any thread, but always fails.
 
 ## Other rules
 - The student's module is one Stet file, src/student.stet, which is built into the grader and keeps
