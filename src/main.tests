@@ -611,3 +611,353 @@ test "a pass isn't changed by --steps" with scenarios {
       == CommandResult { exit_code: 0, stdout }
   })
 }
+
+// Takes a signal's calls, and repeats them for each ordinary signal from 31 down.
+fn for_falling_signals(lines: fn(Int) -> Text) -> Text {
+  List.filled_by(31, index => lines(31 - index)).join("")
+}
+
+// A posting that overlaps its signal's delivery may have merged or not, and only the drain tells.
+fn merging_race(seeds: Str) -> Text {
+  "threads 2\ncaps 2\nseeds {seeds}\n"
+    + for_falling_signals(s => "1: post {s} to 0\n".repeat(2) + "0: deliver\n0: post 31 to 0\n")
+    + two_payloads
+}
+
+const two_payloads = "1: post 40 with payload 1 to 0\n1: post 40 with payload 2 to 0\n"
+
+test "a failure is reported after many postings that may have merged" with scenarios {
+  with_tool(() => {
+    details = """
+      FAILED: no sequential order explains these calls on thread 0's signals.
+
+         began  ended  thread  call                    answer
+         1      3      1       post 31                 done
+         2      5      0       deliver                 31
+         4      7      1       post 31                 done
+         6      9      0       post 31                 done
+         8      11     1       post 30                 done
+         10     13     0       deliver                 30
+         12     15     1       post 30                 done
+         14     17     0       post 31                 done
+         16     18     1       post 29                 done
+         19     21     0       deliver                 29
+         20     22     1       post 29                 done
+         23     27     0       post 31                 done
+         24     25     1       post 28                 done
+         26     29     1       post 28                 done
+         28     31     0       deliver                 28
+         30     33     1       post 27                 done
+         32     34     0       post 31                 done
+         35     37     1       post 27                 done
+         36     39     0       deliver                 27
+         38     41     1       post 26                 done
+         40     43     0       post 31                 done
+         42     45     1       post 26                 done
+         44     47     0       deliver                 26
+         46     49     1       post 25                 done
+         48     51     0       post 31                 done
+         50     53     1       post 25                 done
+         52     55     0       deliver                 25
+         54     57     1       post 24                 done
+         56     59     0       post 31                 done
+         58     61     1       post 24                 done
+         60     63     0       deliver                 24
+         62     65     1       post 23                 done
+         64     67     0       post 31                 done
+         66     69     1       post 23                 done
+         68     71     0       deliver                 23
+         70     73     1       post 22                 done
+         72     75     0       post 31                 done
+         74     77     1       post 22                 done
+         76     79     0       deliver                 22
+         78     81     1       post 21                 done
+         80     83     0       post 31                 done
+         82     84     1       post 21                 done
+         85     87     1       post 20                 done
+         86     89     0       deliver                 20
+         88     91     1       post 20                 done
+         90     92     0       post 31                 done
+         93     95     0       deliver                 20
+         94     97     1       post 19                 done
+         96     99     0       post 31                 done
+         98     101    1       post 19                 done
+         100    103    0       deliver                 19
+         102    105    1       post 18                 done
+         104    107    0       post 31                 done
+         106    109    1       post 18                 done
+         108    111    0       deliver                 18
+         110    113    1       post 17                 done
+         112    114    0       post 31                 done
+         115    117    0       deliver                 17
+         116    119    1       post 17                 done
+         118    121    0       post 31                 done
+         120    123    1       post 16                 done
+         122    125    0       deliver                 16
+         124    127    1       post 16                 done
+         126    129    0       post 31                 done
+         128    131    1       post 15                 done
+         130    133    0       deliver                 15
+         132    135    1       post 15                 done
+         134    137    0       post 31                 done
+         136    139    1       post 14                 done
+         138    141    0       deliver                 14
+         140    143    1       post 14                 done
+         142    144    0       post 31                 done
+         145    147    0       deliver                 14
+         146    149    1       post 13                 done
+         148    151    0       post 31                 done
+         150    153    1       post 13                 done
+         152    155    0       deliver                 13
+         154    157    1       post 12                 done
+         156    159    0       post 31                 done
+         158    161    1       post 12                 done
+         160    163    0       deliver                 12
+         162    164    1       post 11                 done
+         165    169    1       post 11                 done
+         166    167    0       post 31                 done
+         168    171    0       deliver                 11
+         170    173    1       post 10                 done
+         172    175    0       post 31                 done
+         174    177    1       post 10                 done
+         176    179    0       deliver                 10
+         178    181    1       post 9                  done
+         180    183    0       post 31                 done
+         182    185    1       post 9                  done
+         184    187    0       deliver                 9
+         186    189    1       post 8                  done
+         188    191    0       post 31                 done
+         190    193    1       post 8                  done
+         192    195    0       deliver                 8
+         194    197    1       post 7                  done
+         196    199    0       post 31                 done
+         198    201    1       post 7                  done
+         200    203    0       deliver                 7
+         202    205    1       post 6                  done
+         204    207    0       post 31                 done
+         206    209    1       post 6                  done
+         208    211    0       deliver                 6
+         210    213    1       post 5                  done
+         212    215    0       post 31                 done
+         214    217    1       post 5                  done
+         216    219    0       deliver                 5
+         218    221    1       post 4                  done
+         220    223    0       post 31                 done
+         222    225    1       post 4                  done
+         224    227    0       deliver                 4
+         226    229    1       post 3                  done
+         228    231    0       post 31                 done
+         230    233    1       post 3                  done
+         232    235    0       deliver                 3
+         234    237    1       post 2                  done
+         236    239    0       post 31                 done
+         238    241    1       post 2                  done
+         240    243    0       deliver                 2
+         242    245    1       post 1                  done
+         244    247    0       post 31                 done
+         246    248    1       post 1                  done
+         249    250    1       post 40 with payload 1  accepted
+         251    252    1       post 40 with payload 2  accepted
+         254    255    0       unblock \{1-63}          done
+         258    262    0       deliver                 1
+         263    264    0       deliver                 15
+         265    266    0       deliver                 16
+         267    268    0       deliver                 17
+         269    270    0       deliver                 21
+         271    272    0       deliver                 29
+         273    274    0       deliver                 30
+         275    276    0       deliver                 31
+      >  277    278    0       deliver                 40 with payload 2 from thread 1
+
+      No order gets past the call that's marked with >. One order reaches it with
+      \{40} pending, \{} blocked and 2 of 2 queued,
+      and then it should deliver the sender's oldest: 40 with payload 1 from thread 1.
+
+      This plan repeats the run:
+
+      """
+    stdout = "{details}threads 2\ncaps 2\nseeds 1\n"
+      + "0: deliver\n0: post 31 to 0\n".repeat(31)
+      + for_falling_signals(s => "1: post {s} to 0\n".repeat(2))
+      + two_payloads
+    expect run_command("- --flaw newest-first", input: merging_race("1"))
+      == CommandResult { exit_code: 1, stdout }
+  })
+}
+
+test "so is one after two senders' postings that may have merged" with scenarios {
+  with_tool(() => {
+    machine = "threads 3\ncaps 2\nseeds 10\n"
+    equal = "2: post 63 with payload 9 to 0\n".repeat(2)
+    input =
+      machine + for_falling_signals(s => "1: post {s} to 0\n2: post {s} to 0\n0: deliver\n") + equal
+    details = """
+      FAILED: no sequential order explains these calls on thread 0's signals.
+
+         began  ended  thread  call                    answer
+         1      3      2       post 31                 done
+         2      6      0       deliver                 31
+         4      9      1       post 31                 done
+         5      8      2       post 30                 done
+         7      12     0       deliver                 30
+         10     22     2       post 29                 done
+         11     14     1       post 30                 done
+         13     16     0       deliver                 30
+         15     18     1       post 29                 done
+         17     20     0       deliver                 29
+         19     24     1       post 28                 done
+         21     28     0       deliver                 28
+         23     26     2       post 28                 done
+         25     34     1       post 27                 done
+         27     30     2       post 27                 done
+         29     32     0       deliver                 27
+         31     37     2       post 26                 done
+         33     36     0       deliver                 27
+         35     40     1       post 26                 done
+         38     46     0       deliver                 25
+         39     42     2       post 25                 done
+         41     44     1       post 25                 done
+         43     48     2       post 24                 done
+         45     52     1       post 24                 done
+         47     50     0       deliver                 24
+         49     58     2       post 23                 done
+         51     54     0       deliver                 24
+         53     56     1       post 23                 done
+         55     60     0       deliver                 23
+         57     64     1       post 22                 done
+         59     62     2       post 22                 done
+         61     70     0       deliver                 21
+         63     66     2       post 21                 done
+         65     68     1       post 21                 done
+         67     71     2       post 20                 done
+         69     74     1       post 20                 done
+         72     76     0       deliver                 20
+         73     78     2       post 19                 done
+         75     80     1       post 19                 done
+         77     82     0       deliver                 19
+         79     84     2       post 18                 done
+         81     86     1       post 18                 done
+         83     88     0       deliver                 18
+         85     94     2       post 17                 done
+         87     90     1       post 17                 done
+         89     92     0       deliver                 17
+         91     98     1       post 16                 done
+         93     96     0       deliver                 17
+         95     100    2       post 16                 done
+         97     104    0       deliver                 15
+         99     102    1       post 15                 done
+         101    106    2       post 15                 done
+         103    108    1       post 14                 done
+         105    110    0       deliver                 14
+         107    114    2       post 14                 done
+         109    112    1       post 13                 done
+         111    118    0       deliver                 12
+         113    116    1       post 12                 done
+         115    120    2       post 13                 done
+         117    128    1       post 11                 done
+         119    122    0       deliver                 13
+         121    124    2       post 12                 done
+         123    126    0       deliver                 12
+         125    132    2       post 11                 done
+         127    130    0       deliver                 11
+         129    138    1       post 10                 done
+         131    134    0       deliver                 11
+         133    136    2       post 10                 done
+         135    140    0       deliver                 10
+         137    142    2       post 9                  done
+         139    144    1       post 9                  done
+         141    146    0       deliver                 9
+         143    150    2       post 8                  done
+         145    148    1       post 8                  done
+         147    154    0       deliver                 7
+         149    152    1       post 7                  done
+         151    156    2       post 7                  done
+         153    160    1       post 6                  done
+         155    158    0       deliver                 7
+         157    164    2       post 6                  done
+         159    162    0       deliver                 6
+         161    166    1       post 5                  done
+         163    168    0       deliver                 5
+         165    170    2       post 5                  done
+         167    172    1       post 4                  done
+         169    174    0       deliver                 4
+         171    177    2       post 4                  done
+         173    175    1       post 3                  done
+         176    179    1       post 2                  done
+         178    181    2       post 3                  done
+         180    183    1       post 1                  done
+         182    184    2       post 2                  done
+         185    186    2       post 1                  done
+         187    188    2       post 63 with payload 9  accepted
+         189    190    2       post 63 with payload 9  accepted
+         191    196    0       unblock \{1-63}          done
+         202    206    0       deliver                 1
+         207    208    0       deliver                 2
+         209    210    0       deliver                 3
+         211    212    0       deliver                 4
+         213    214    0       deliver                 5
+         215    216    0       deliver                 6
+         217    218    0       deliver                 8
+         219    220    0       deliver                 14
+         221    222    0       deliver                 15
+         223    224    0       deliver                 16
+         225    226    0       deliver                 22
+         227    228    0       deliver                 26
+         229    230    0       deliver                 29
+         231    232    0       deliver                 31
+         233    234    0       deliver                 63 with payload 9 from thread 2
+      >  235    236    0       deliver                 nothing
+
+      No order gets past the call that's marked with >. One order reaches it with
+      \{63} pending, \{} blocked and 1 of 2 queued,
+      and then it should deliver signal 63.
+
+      This plan repeats the run:
+
+      """
+    stdout = details
+      + machine
+      + "0: deliver\n".repeat(31)
+      + for_falling_signals(s => "1: post {s} to 0\n")
+      + for_falling_signals(s => "2: post {s} to 0\n")
+      + equal
+    expect run_command("- --flaw merges-equal", input: input)
+      == CommandResult { exit_code: 1, stdout }
+  })
+}
+
+test "such a failure is shrunk" with scenarios {
+  with_tool(() => {
+    stdout = """
+      FAILED: no sequential order explains these calls on thread 0's signals.
+
+         began  ended  thread  call                    answer
+         1      2      1       post 40 with payload 1  accepted
+         3      4      1       post 40 with payload 2  accepted
+         6      9      0       unblock \{1-63}          done
+      >  10     13     0       deliver                 40 with payload 2 from thread 1
+
+      No order gets past the call that's marked with >. One order reaches it with
+      \{40} pending, \{} blocked and 2 of 2 queued,
+      and then it should deliver the sender's oldest: 40 with payload 1 from thread 1.
+
+      This plan repeats the run:
+      threads 2
+      caps 2
+      seeds 1
+      1: post 40 with payload 1 to 0
+      1: post 40 with payload 2 to 0
+      # Shrunk from 126 calls to 2.
+
+      """
+    expect run_command("- --flaw newest-first --shrink", input: merging_race("1"))
+      == CommandResult { exit_code: 1, stdout }
+  })
+}
+
+test "the worked solution passes the same calls" with scenarios {
+  with_tool(() => {
+    stdout = "PASSED: 100 runs, 14,856 calls, 0 postings refused at a cap.\n"
+    expect run_command("-", input: merging_race("1-100")) == CommandResult { exit_code: 0, stdout }
+  })
+}
