@@ -3,6 +3,7 @@
 import concurrency_check
 import random
 import sim
+import tasks
 import ./calls { Answer, Call, Request }
 import ./flawed { Flaw, Flawed }
 import ./judge
@@ -10,7 +11,7 @@ import ./memory { Memory }
 import ./reference { Reference }
 import ./scheduler { Turns }
 import ./history { History }
-import ./signals { Mask, Posting }
+import ./signals { Mask, Ordinary, Posting, bit }
 import ./stress { Setup }
 import ./student { Student }
 import ./subsystem { Subsystem }
@@ -106,6 +107,144 @@ test "they also agree on crowded histories, whether or not the cap is the right 
     run = stress.run(Student {}, Setup { threads: 5, cap, calls: :drawn(2), seed })
     for history in run.record.histories { expect_agreement(judged_cap, history) }
   }
+}
+
+// Makes the request, and returns an answer that the spec allows.
+fn Model.answer(edit self, request: Request) -> Answer {
+  mask = @pending().sum(number => Mask(1) << number)
+  var answers: List<Answer> = [:done, :accepted, :full, :nothing, :pending(mask)]
+  if @next() is some(signal) and signal < 32 {
+    answers.push(:delivered(:ordinary(Ordinary(signal))))
+  }
+
+  for posting in @queue { answers.push(:delivered(:queued(posting))) }
+  for answer in answers {
+    if @allows(request, answer) { return answer }
+  }
+
+  panic("every request has an answer")
+}
+
+// Draws a history that's explained, of thread 0's signals. Each thread makes its script's calls,
+// and each call takes effect at some tick between its beginning and its end.
+fn explained_history(edit rng: random.Rng, cap: Size, scripts: [List<Request>]) -> List<Call> {
+  var turns = List<Size>()
+  for thread, script in scripts { turns.append(List.filled(3 * script.size, thread)) }
+
+  rng.shuffle(edit turns)
+
+  // Sorting some stretches gives one thread many ticks in a row, so that others' calls are long.
+  for _ in 0..turns.size / 4 {
+    from = rng.below(turns.size)
+    turns[from..min(from + rng.below(12), turns.size)].sort()
+  }
+
+  var taken = List.filled(scripts.size, 0), answers = List.filled(scripts.size, Answer.done)
+  var began = List.filled(scripts.size, 0), model = Model { cap }, history = List<Call>()
+  for tick, caller in turns {
+    request = scripts[caller][taken[caller] / 3]
+    match taken[caller] % 3 {
+      0 => began[caller] = tick
+      1 => answers[caller] = model.answer(request)
+      else => history.push(Call {
+        caller,
+        request,
+        answer: answers[caller],
+        began: began[caller],
+        ended: tick,
+      })
+    }
+
+    taken[caller] += 1
+  }
+
+  history
+}
+
+// Thread 0 is the receiver, and the others only post.
+fn drawn_request(edit rng: random.Rng, thread: Size, signal: Ordinary) -> Request {
+  match rng.below(if thread == 0 { 16 } else { 6 }) {
+    0 => :post_queued(Posting { signal: 40, sender: thread, payload: u8(rng.below(2)) })
+    1..=6 => :post(signal)
+    7 => :block(bit(signal))
+    8 => :unblock(bit(signal))
+    9 => :read_pending
+    else => :deliver
+  }
+}
+
+test "they also agree where postings may have merged, and any one answer may be wrong" (
+  cap: SmallCap,
+  seed: stress.Seed,
+) {
+  var rng = random.new(seed)
+  for _ in 0..10 {
+    var scripts = List<List<Request>>()
+    for thread, length in [7, 4, 2] {
+      scripts.push(List.filled_by(length, _ => {
+        signal = Ordinary(rng.between(1, 3))
+        drawn_request(edit rng, thread, signal)
+      }))
+    }
+
+    var history = explained_history(edit rng, cap, scripts)
+    expect judge.find_unexplained(cap, history) is none
+
+    edit changed = history[rng.below(history.size)]
+    changed.answer = match changed.request {
+      :deliver => if rng.below(4) == 0 {
+        :nothing
+      } else {
+        :delivered(:ordinary(Ordinary(rng.between(1, 3))))
+      }
+      :read_pending => :pending(Mask(rng.below(8)) << 1)
+      :post_queued(_) => if changed.answer is :full { :accepted } else { :full }
+      else => :done
+    }
+
+    expect_agreement(cap, history)
+  }
+}
+
+type Senders = Int where 1 <= it <= 7
+
+// These are too long to try every order of. The signals come highest first or are blocked, so
+// that it's only at the end that any call shows which postings merged.
+test "a history of all the ordinary signals is judged rightly, in little memory" (
+  senders: Senders,
+  blocks: Bool,
+  seed: stress.Seed,
+) {
+  var rng = random.new(seed), scripts = List.filled(1 + senders, List<Request>())
+  for round in 0..31 {
+    signal = Ordinary(if blocks { 1 + round } else { 31 - round })
+    scripts[0].extend([Request.post(signal), Request.deliver])
+    if blocks { scripts[0].push(:block(bit(signal))) }
+    for thread in 1..=senders {
+      for _ in 0..2 {
+        scripts[thread].push(drawn_request(edit rng, thread, signal))
+      }
+    }
+  }
+
+  scripts[0].push(:read_pending)
+  history = explained_history(edit rng, 2, scripts)
+  end = 3 * history.size
+
+  // Nobody has posted signal 63.
+  wrong = Call {
+    caller: 0,
+    request: :read_pending,
+    answer: :pending(bit(63)),
+    began: end,
+    ended: end + 1,
+  }
+
+  blamed = tasks.isolated(limits: tasks.Limits { memory: 4 << 20 }, () => {
+    (judge.find_unexplained(2, history), judge.find_unexplained(2, history + [wrong])?.position)
+  })
+
+  expect blamed.0 is none and blamed.1 == history.size
 }
 
 // Has std record and check the calls, in place of the grader's own recorder and judge. Returns
