@@ -2,13 +2,13 @@
 //
 // An order may put a call anywhere between its beginning and its end. Receivers share no state, so
 // a run is explained exactly when each receiver's history is.
-import concurrency_check
 import ./calls { Answer, Call }
 import ./inbox { Inbox }
 import ./order { calls_in, explains, fits, is_lawful, is_timely }
+import ./outlook { Outlook, found_pending }
 import ./rules
 import ./sender_order
-import ./signals { Mask, Posting, Signal }
+import ./signals { Posting, Signal, bit, has }
 
 // Why a call can't come next in an order.
 pub type Objection =
@@ -62,49 +62,71 @@ fn Prefix.is_complete(self, history: [Call]) -> Bool {
   @next == history.size
 }
 
-// `history` has the receiver's calls in the order in which they ended. The search never gives up,
-// and its work grows exponentially with the number of calls that overlap.
+// `history` has the receiver's calls in the order in which they ended.
+//
+// All the prefixes grow by a call at a time, so that those with the same calls meet, and only the
+// best of them go on.
 pub fn find_unexplained(cap: Size, history: [Call]) -> Unexplained? {
   require every i in 1..history.size { history[i - 1].ended < history[i].ended }
 
   due = sender_order.due_postings(history)
   open = open_calls(history)
-  var furthest: Unexplained? = none
+  outlooks = outlook.from_each(history)
+  var prefixes: List<Prefix> = [Prefix.new(cap)], furthest: Unexplained? = none
 
-  outcome = concurrency_check.search(Prefix.new(cap), key, Int.max_value(), prefix => {
-    if prefix.is_complete(history) { return none }
-
+  while not prefixes.is_empty() {
     var longer = List<Prefix>()
-    for position in prefix.candidates(history, open[prefix.next]) {
-      extended = prefix.extend(history, due, position) catch objection {
-        if position == prefix.next and position > (furthest?.position else -1) {
-          furthest = Unexplained { position, inbox: prefix.inbox, objection }
+    for prefix in prefixes {
+      if prefix.is_complete(history) { return none }
+
+      var extensions = List<Prefix>()
+      for position in prefix.candidates(history, open[prefix.next]) {
+        extended = prefix.extend(history, due, position) catch objection {
+          if position == prefix.next and position > (furthest?.position else -1) {
+            furthest = Unexplained { position, inbox: prefix.inbox, objection }
+          }
+
+          continue
         }
 
-        continue
+        // A call that changes nothing loses nothing by coming as early as it fits.
+        if history[position].answer is :full | :nothing | :pending(_) {
+          extensions = [extended]
+          break
+        }
+
+        extensions.push(extended)
       }
 
-      // A call that changes nothing loses nothing by coming as early as it fits.
-      if history[position].answer is :full | :nothing | :pending(_) {
-        longer = [extended]
-        break
+      for extended in take extensions {
+        rest = extended.outlook(history, outlooks)
+        if longer.any(rival => rival.is_as_good_as(extended, rest)) { continue }
+        longer.retain(rival => not extended.is_as_good_as(rival, rest))
+        longer.push(extended)
       }
-
-      longer.push(extended)
     }
 
-    concurrency_check.Next { place: prefix.next, likely: longer }
-  })
-
-  match outcome {
-    :explained => none
-    :unexplained => furthest else panic("the longest order ends at a call that doesn't fit")
-    :gave_up => panic("the search has no limit")
+    prefixes = longer
   }
+
+  furthest else panic("the longest order ends at a call that doesn't fit")
 }
 
-fn key(prefix: Prefix) -> (Int, List<Int>, Mask) {
-  (prefix.next, prefix.ahead, prefix.inbox.pending)
+// Returns the outlook on the calls that aren't in the prefix.
+fn Prefix.outlook(self, history: [Call], outlooks: [Outlook]) -> Outlook {
+  own = @ahead.last_where(position => not history[position].request.is_posting())
+  var rest = outlooks[if own is some(position) { position + 1 } else { @next }]
+  for position in @ahead {
+    // This posting has been used, so it can't be counted on to set its bit later.
+    if history[position].request is :post(signal) { rest.moot &= ~bit(signal) }
+  }
+
+  rest
+}
+
+// The calls in a prefix settle all of its inbox but which ordinary signals are pending.
+fn Prefix.is_as_good_as(self, other: Prefix, rest: Outlook) -> Bool {
+  @next == other.next and rest.favors(@inbox.pending, other.inbox.pending) and @ahead == other.ahead
 }
 
 spec fn is_in_end_order(history: [Call]) -> Bool {
@@ -154,7 +176,14 @@ fn Prefix.candidates(self, history: [Call], open: [Int]) -> List<Int> {
     history[position].request.is_posting() and history[position].answer is not :full
   })
 
-  if have_all_posted { [@next] } else { left }
+  if have_all_posted { return [@next] }
+
+  // An ordinary posting may as well wait for its own end, unless a call before that finds its
+  // signal.
+  left.filter(position => {
+    :post(signal) = history[position].request else return true
+    position == @next or left.any(other => has(found_pending(history[other]), signal))
+  })
 }
 
 // Puts the call at `position` next, or fails if the rules would then give another answer.

@@ -42,6 +42,17 @@ test "two postings before a delivery merge, but one that overlaps it may come on
   expect blame(0, overlapping + [own(7, 8, :deliver, :nothing)]) is none
 }
 
+test "a delivery doesn't show whether a blocked signal's postings merged" {
+  hidden: List<Call> = [
+    posts(1, 2, 1, 5),
+    posts(3, 5, 2, 5),
+    gets(4, 6, 5),
+    own(7, 8, :block(bit(5)), :done),
+    own(9, 10, :deliver, :nothing),
+  ]
+  expect blame(0, hidden + [own(11, 12, :read_pending, :pending(each(0, bit(5))))]) is none
+}
+
 test "a posting that has returned is in the pending mask, and nothing else is" {
   expect blame(0, [posts(1, 2, 1, 5), own(3, 4, :read_pending, :pending(0))])
     == (1, :expected(:pending(bit(5))))

@@ -208,6 +208,20 @@ test "they also agree where postings may have merged, and any one answer may be 
 
 type Senders = Int where 1 <= it <= 7
 
+// An order that's wrongly skipped is seldom the only one, so this takes very many calls.
+test "a long history that's explained is never blamed" (senders: Senders, seed: stress.Seed) {
+  var rng = random.new(seed), scripts = List<List<Request>>()
+  highest = rng.between(2, 4)
+  for thread in 0..=senders {
+    scripts.push(List.filled_by(if thread == 0 { 1000 } else { 500 / senders }, _ => {
+      signal = Ordinary(rng.between(1, highest))
+      drawn_request(edit rng, thread, signal)
+    }))
+  }
+
+  expect judge.find_unexplained(1, explained_history(edit rng, 1, scripts)) is none
+}
+
 // These are too long to try every order of. The signals come highest first or are blocked, so
 // that it's only at the end that any call shows which postings merged.
 test "a history of all the ordinary signals is judged rightly, in little memory" (

@@ -33,10 +33,20 @@ printf 'threads 2\ncaps 1\ncalls 10000000\n' | STET_MEMORY=64M "$PROGRAM" - > ou
 test "$code" = 3
 grep -q "no grade, since there isn't the memory for 2 threads with 10,000,000 calls each" err
 
-# This run fits, and the search for an order of it takes over 100 MB.
+# This run fits, and so does the search that rules out every order of it.
 code=0
 printf 'threads 16\ncaps 3000\ncalls 1500\nseeds 10\n' |
-  STET_MEMORY=48M "$PROGRAM" - --flaw wasted-slot > out 2> err || code=$?
+  STET_MEMORY=48M "$PROGRAM" - --flaw wasted-slot > out || code=$?
+test "$code" = 1
+grep -q '2999 of 3000 queued' out
+
+# This one fits, and judging and describing it takes over 64 MB.
+code=0
+{
+  printf 'threads 1\ncaps 1\nseeds 1\n'
+  yes '0: read pending' | head -n 100000
+  echo '0: post 40 with payload 1 to 0'
+} | STET_MEMORY=48M "$PROGRAM" - --flaw wasted-slot > out 2> err || code=$?
 test "$code" = 3
 grep -q 'no grade, since a run was stopped: the work ran out of memory' err
 
