@@ -1,5 +1,6 @@
 // Runs a module against a whole plan.
 import tasks
+import ./judge { TooCostly }
 import ./plan { Plan }
 import ./shrink { Failure }
 import ./stress { Interrupted, TooLarge }
@@ -22,6 +23,7 @@ pub fn grade(module: any Subsystem, plan: Plan, extras: Extras = Extras {}) -> G
       tasks.StopReport(stop) => fail Interrupted { reason: stop.reason }
       Interrupted(stop) => fail stop
       TooLarge(run) => fail run
+      TooCostly(history) => fail history
     }
   }
 

@@ -21,6 +21,12 @@ pub type Objection =
 // `objection` are from one of the orders that get as far as that call.
 pub data Unexplained { position: Int, inbox: Inbox, objection: Objection }
 
+// The history left too many orders in doubt at once, so nothing is known of it.
+pub data TooCostly {}
+
+// Comparing this many prefixes takes about a second. Calls that overlap account for at most 128.
+pub const most_prefixes = 10_000
+
 // The start of an order. It has every call before position `next`, and the later ones in `ahead`,
 // which is sorted.
 type Prefix { next: Int, ahead: List<Int>, inbox: Inbox }
@@ -65,8 +71,8 @@ fn Prefix.is_complete(self, history: [Call]) -> Bool {
 // `history` has the receiver's calls in the order in which they ended.
 //
 // All the prefixes grow by a call at a time, so that those with the same calls meet, and only the
-// best of them go on.
-pub fn find_unexplained(cap: Size, history: [Call]) -> Unexplained? {
+// best of them go on. It fails if more than `most` have to.
+pub fn find_unexplained(cap: Size, history: [Call], most: Int = most_prefixes) -> Unexplained? {
   require every i in 1..history.size { history[i - 1].ended < history[i].ended }
 
   due = sender_order.due_postings(history)
@@ -103,6 +109,7 @@ pub fn find_unexplained(cap: Size, history: [Call]) -> Unexplained? {
         if longer.any(rival => rival.is_as_good_as(extended, rest)) { continue }
         longer.retain(rival => not extended.is_as_good_as(rival, rest))
         longer.push(extended)
+        if longer.size > most { fail TooCostly {} }
       }
     }
 

@@ -119,3 +119,37 @@ test "equal postings don't merge" {
   expect blame(2, one_taken + [gets_queued(7, 8, same)]) is none
   expect blame(2, one_taken + [own(7, 8, :deliver, :nothing)]) == (3, :expected_signal(40))
 }
+
+// Each pair of signals is posted again during its deliveries, in such a way that if the lower one
+// stays pending, so does the higher. Returns the history and the mask of the lower ones.
+fn tangled(pairs: Int) -> (List<Call>, u64) {
+  var history = List<Call>(), lower: u64 = 0
+  for pair in 0..pairs {
+    (at, low, high) = (12 * pair, Ordinary(30 - 2 * pair), Ordinary(31 - 2 * pair))
+    history.extend([
+      posts(at + 1, at + 2, 1, high),
+      posts(at + 3, at + 4, 1, low),
+      gets(at + 6, at + 7, low),
+      posts(at + 5, at + 9, 1, low),
+      posts(at + 10, at + 11, 1, high),
+      gets(at + 8, at + 12, high),
+    ])
+    lower |= bit(low)
+  }
+
+  (history, lower)
+}
+
+test "a history that leaves too many orders in doubt is neither passed nor blamed" {
+  (pairs, lower) = tangled(6)
+  history = pairs + [own(200, 201, :read_pending, :pending(lower))]
+  expect find_unexplained(0, history)?.position == pairs.size
+  expect find_unexplained(0, history, most: 50) fails TooCostly {}
+}
+
+test "it's no longer in doubt if those signals are posted again" {
+  var (history, lower) = tangled(15)
+  for signal in 2..32 by 2 { history.push(posts(200 + signal, 201 + signal, 1, signal)) }
+  history.push(own(300, 301, :read_pending, :pending(lower)))
+  expect find_unexplained(0, history, most: 50) is none
+}

@@ -8,6 +8,7 @@ import system
 import ./flawed { Flaw, Flawed }
 import ./grade { Extras, Grade, grade }
 import ./history { History }
+import ./judge { TooCostly }
 import ./memory { Memory }
 import ./plan { InvalidPlan, Plan }
 import ./reference { Reference }
@@ -74,6 +75,7 @@ fn main() -> u8 {
     reason = match e {
       Interrupted(stop) => "a run was stopped: {stop.reason}"
       TooLarge(run) => "there isn't the memory for {size_text(run.setup)}"
+      TooCostly(_) => "a history left over {judge.most_prefixes.with_commas()} orders in doubt"
     }
 
     return report_error(3, "no grade, since {reason}")

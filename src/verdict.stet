@@ -13,10 +13,15 @@ pub type Problem =
 // If several receivers' histories are unexplained, this returns the one that went wrong first.
 pub fn find_problem(cap: Size, run: Run) -> Problem? {
   // A run passes exactly when there's nothing wrong with it.
-  claim (result is none)
-    == (run.crash is none
-      and run.record.overflow is none
-      and every history in run.record.histories { judge.find_unexplained(cap, history) is none })
+  claim if succeeds {
+    (result is none)
+      == (run.crash is none
+        and run.record.overflow is none
+        and every history in run.record.histories { judge.find_unexplained(cap, history) is none })
+  }
+
+  // It only goes without a verdict if the judge gave up, and never if it crashed.
+  claim if fails { run.crash is none and judge.find_unexplained failed }
 
   // A crash leaves calls without answers, and the others can't be judged without those.
   if run.crash is some(crash) { return :crash(crash) }

@@ -36,3 +36,8 @@ awk '{ print } /kernel.unlock\(thread\)/ { print "    _ = kernel.pending(thread)
   "$project/src/student.stet" > src/student.stet
 stet build --dev -o grader > out 2>&1 || { cat out; exit 1; }
 plan 1-100 | expect_printed 0 'PASSED: 100 runs' ./grader -
+
+# No scenario is known to reach the judge's limit, so this lowers it to see what happens there.
+sed 's/most_prefixes = 10_000/most_prefixes = 1/' "$project/src/judge.stet" > src/judge.stet
+stet build --dev -o grader > out 2>&1 || { cat out; exit 1; }
+plan 1 | expect_printed 3 'no grade, since a history left over 1 orders in doubt' ./grader -
