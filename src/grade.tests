@@ -62,3 +62,21 @@ test "a slow module passes with --steps, and is no nearer to a limit on time" {
   expect plain.0 is :passed(_)
   expect work_of_calls(module, text, Extras { lists_steps: true }) == plain
 }
+
+type Few = Int where 1 <= it <= 3
+
+test "--steps adds no work to any call that's graded, or that shrinking tries" (
+  flaw: Flaw,
+  threads: Few,
+  seed: u8,
+  shrinks: Bool,
+) {
+  module = Metered { inner: Flawed { flaw }, reads: 1 }
+  text = "threads {threads}\ncaps 1-2\ncalls 3\nseeds {seed}\n"
+  (result, plain) = work_of_calls(module, text, Extras { shrinks })
+  (_, listed) = work_of_calls(module, text, Extras { shrinks, lists_steps: true })
+  expect not plain.is_empty() and plain.all(work => work > 0)
+
+  // A failed run is repeated, but only once it has its report.
+  expect plain == if result is :passed(_) { listed[..] } else { listed.first_items(plain.size) }
+}
