@@ -17,7 +17,7 @@ pub data Extras { shrinks: Bool = false, lists_steps: Bool = false }
 // Stops at the first run that goes wrong.
 pub fn grade(module: any Subsystem, plan: Plan, extras: Extras = Extras {}) -> Grade {
   // The process's limit on memory only binds work that's isolated.
-  totals = tasks.isolated(() => grade_runs(module, plan, extras)) catch e {
+  totals = tasks.isolated(() => grade_runs(module, plan)) catch e {
     match e {
       Failure(first) => return :failed(report_on(module, first, extras))
       tasks.StopReport(stop) => fail Interrupted { reason: stop.reason }
@@ -34,14 +34,14 @@ fn report_on(module: any Subsystem, take first: Failure, extras: Extras) -> Text
   (failure, last_line) = if extras.shrinks { shrink.shrink(module, first) } else { (first, "") }
   report = failure.report
   if not extras.lists_steps { return report.text() + last_line }
-  wanted = report.wanted else panic("the run counted its steps")
-  report.text_with_steps(stress.retrace(module, failure.setup, wanted)) + last_line
+  report.text_with_steps(stress.retrace(module, failure.setup, report.wanted)) + last_line
 }
 
-fn grade_runs(module: any Subsystem, plan: Plan, extras: Extras) -> Totals {
+// This isn't told of the extras, so that they can't cost a module any of its time or memory.
+fn grade_runs(module: any Subsystem, plan: Plan) -> Totals {
   var totals = Totals {}
   plan.each_setup(setup => {
-    run = stress.run(module, setup, counts_steps: extras.lists_steps)
+    run = stress.run(module, setup)
     if Failure.of(setup, run) is some(failure) { fail failure }
 
     totals.runs += 1

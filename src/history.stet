@@ -29,8 +29,8 @@ pub data Record {
   open: List<OpenCall?>,
   // The first one, if there were any.
   overflow: Overflow? = none,
-  // How many kernel steps the calls took, if they were counted.
-  steps: Int? = none,
+  // How many kernel steps the calls took. The Recorder only counts them while it's watching.
+  steps: Int = 0,
 }
 
 pub type Recorder {
@@ -48,7 +48,6 @@ fn Recorder.new(threads: Size) -> Recorder {
 
 fn Recorder.reset(edit self, threads: Size, take watch: Watch) {
   self = Recorder.new(threads)
-  if watch is not :nothing { @so_far.steps = 0 }
   @watch = watch
 }
 
@@ -75,19 +74,17 @@ fn Recorder.is_watching(self) -> Bool uses nothing { @watch is not :nothing }
 
 // Returns true if steps are wanted, and the last of them has now been taken.
 fn Recorder.note_step(edit self, caller: Thread, on: Thread, access: Access) -> Bool {
-  edit taken = @so_far.steps else return false
-  taken += 1
+  @so_far.steps += 1
   :list(wanted) = @watch else return false
   call = @so_far.open[caller] else panic("a module only runs inside a call")
   if wanted.has(call.receiver, call.began, now: @clock) {
     @listed.add(Step { began: call.began, caller, on, access })
   }
 
-  wanted.is_over(taken, now: @clock)
+  wanted.is_over(@so_far.steps, now: @clock)
 }
 
-// Returns none if the run hasn't got as far as the last step that's wanted.
-fn Recorder.trail(self) -> Trail? uses nothing {
-  :list(wanted) = @watch else return none
-  if wanted.is_over(try @so_far.steps, now: @clock) { @listed } else { none }
+// Returns the steps that were listed, and whether the run has got as far as the last that's wanted.
+fn Recorder.trail(self) -> (Trail, Bool) uses nothing {
+  (@listed, @watch is :list(wanted) and wanted.is_over(@so_far.steps, now: @clock))
 }

@@ -85,7 +85,7 @@ pub fn unlock(thread: Thread) {
 
 fn step(thread: Thread) {
   if thread >= Memory.thread_count() { scheduler.halt(:no_such_thread(thread)) }
-  scheduler.preempt()
+  scheduler.preempt(is_at_kernel: true)
 }
 
 // A run that's only repeated for its steps ends with the last one that's wanted.

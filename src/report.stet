@@ -10,8 +10,8 @@ import ./steps { Access, Trail, Wanted }
 import ./stress { Crash, Setup }
 import ./verdict { Problem }
 
-// `wanted` picks out the steps of the calls that `details` shows, if the run counted its steps.
-pub data Report { details: Text, plan: Text, wanted: Wanted? }
+// `wanted` picks out the steps of the calls that `details` shows.
+pub data Report { details: Text, plan: Text, wanted: Wanted }
 
 pub fn Report.text(self) -> Text { "FAILED: {@details}\n{@ending()}" }
 
@@ -33,8 +33,8 @@ pub fn failure(setup: Setup, record: Record, problem: Problem) -> Report {
   Report { details, plan: plan.text_for(setup), wanted: steps_behind(record, problem) }
 }
 
-fn steps_behind(record: Record, problem: Problem) -> Wanted? {
-  run_steps = try record.steps
+fn steps_behind(record: Record, problem: Problem) -> Wanted {
+  run_steps = record.steps
   match problem {
     :unexplained(receiver, found) => Wanted {
       receiver,

@@ -132,10 +132,9 @@ test "a crash's steps are those of the calls under way, and of those that led up
 }
 
 fn steps_paragraph(misuse: Misuse) -> Text {
-  run = stress.run(Misbehaving { misuse }, setup, short_patience, counts_steps: true)
+  run = stress.run(Misbehaving { misuse }, setup, short_patience)
   report = failure(setup, run.record, verdict.find_problem(0, run) else panic("the run passed"))
-  wanted = report.wanted else panic("the run counted its steps")
-  trail = stress.retrace(Misbehaving { misuse }, setup, wanted, short_patience)
+  trail = stress.retrace(Misbehaving { misuse }, setup, report.wanted, short_patience)
 
   (before, some(after)) = report.text().cut_text("This plan") else panic("it has no plan")
   report.text_with_steps(trail).strip_prefix(before)?.strip_suffix("\nThis plan{after}")

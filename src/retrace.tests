@@ -1,6 +1,6 @@
 // Tests that repeating a run lists the steps that the module took the first time.
 import sim
-import ./history { History, Record }
+import ./history { History }
 import ./kernel
 import ./misuse { Misbehaving, Misuse, short_patience }
 import ./report
@@ -22,8 +22,6 @@ const one_delivery = Setup {
 
 const posting = Posting { signal: 32, sender: 0, payload: 0 }
 
-fn steps_in(record: Record) -> Int { record.steps else panic("the run counts its steps") }
-
 table steps_before_crash(misuse: Misuse) -> List<Access> {
   :locks_twice                   => [:lock(waits: false), :lock(waits: true)]
   :keeps_lock                    => [:lock(waits: false)]
@@ -35,12 +33,44 @@ table steps_before_crash(misuse: Misuse) -> List<Access> {
 test "a crashed run's steps leave out a misuse, and all that follows it" {
   sim.allow_panics(2)  // A run that's out of memory is tried twice, and a spin is repeated.
   misuse = each(Misuse.all.filter(one => one is not :overfills_briefly | :delivers_forever))
-  run = stress.run(Misbehaving { misuse }, one_delivery, short_patience, counts_steps: true)
+  run = stress.run(Misbehaving { misuse }, one_delivery, short_patience)
   expect run.crash is not none
 
-  wanted = Wanted { receiver: 0, run_steps: steps_in(run.record) }
+  wanted = Wanted { receiver: 0, run_steps: run.record.steps }
   expect stress.retrace(Misbehaving { misuse }, one_delivery, wanted, short_patience) is some(trail)
     and trail.latest.map(step => step.access) == steps_before_crash(misuse)
+}
+
+// It fills the queue, and then keeps copies of it until one of those is too much.
+data Copier {}
+
+Copier is Subsystem {
+  fn post(self, _receiver: Thread, _signal: Ordinary) {}
+
+  fn post_queued(self, _receiver: Thread, _posting: Posting) -> Bool { false }
+
+  fn block(self, _thread: Thread, _mask: Mask) {}
+
+  fn unblock(self, _thread: Thread, _mask: Mask) {}
+
+  fn pending(self, _thread: Thread) -> Mask { 0 }
+
+  fn deliver(self, thread: Thread) -> Delivery? {
+    var copies = List<List<Posting>>()
+    copies.reserve(1000)
+    for _ in 0..2000 { kernel.enqueue(thread, posting) }
+    loop {
+      copies.push(kernel.queue(thread))
+      saw(thread, :read_queue(copies[0].size))
+    }
+  }
+}
+
+test "a step that a lack of memory cut short isn't counted" with Diary = Entries {} {
+  sim.allow_panics(2)  // A run that's out of memory is tried twice.
+  run = stress.run(Copier {}, one_delivery, stress.Patience { memory: 1 << 20 })
+  expect run.crash?.cause is some(:out_of_memory)
+  expect run.record.steps == 2000 + Diary.all().size / 2
 }
 
 // What a module itself saw of its steps, each with the calls that had returned by then.
@@ -97,7 +127,7 @@ Diarist is Subsystem {
   }
 
   fn pending(self, thread: Thread) -> Mask {
-    if @misuses_at is some(count) and steps_in(History.record()) >= count { _ = kernel.pending(99) }
+    if @misuses_at is some(count) and Turns.steps_begun() >= count { _ = kernel.pending(99) }
     mask = kernel.pending(thread)
     saw(thread, :read_pending(mask))
     mask
@@ -113,7 +143,7 @@ fn small(threads: Few, seed: stress.Seed) -> Setup {
 
 fn every_step_of(run: stress.Run) -> Wanted {
   calls = run.record.histories.flat_map(history => history.map(call => call.began))
-  Wanted { receiver: none, others: Set.of(calls), run_steps: steps_in(run.record) }
+  Wanted { receiver: none, others: Set.of(calls), run_steps: run.record.steps }
 }
 
 // A module can't see its own `lock` until it's granted.
@@ -129,7 +159,7 @@ test "the steps are what the module saw in the first run, in that order" (
   threads: Few,
   seed: stress.Seed,
 ) with Diary = Entries {} {
-  run = stress.run(Diarist {}, small(threads, seed), counts_steps: true)
+  run = stress.run(Diarist {}, small(threads, seed))
   seen = Diary.all()
   listed = retraced(small(threads, seed), every_step_of(run)).latest
 
@@ -158,7 +188,7 @@ test "a repeat ends at the first run's last step, wherever a limit on time put t
   stop: u8,
 ) with Diary = Entries {} {
   setup = small(threads, seed)
-  whole = every_step_of(stress.run(Diarist {}, setup, counts_steps: true))
+  whole = every_step_of(stress.run(Diarist {}, setup))
   run_steps = Int(stop) % whole.run_steps
   expect retraced(setup, Wanted { ..whole, run_steps }).latest
     == retraced(setup, whole).latest[..run_steps]
@@ -166,7 +196,7 @@ test "a repeat ends at the first run's last step, wherever a limit on time put t
 
 test "a repeat that's stopped from outside lists nothing" with Diary = Entries {} {
   setup = small(3, seed: 1)
-  whole = every_step_of(stress.run(Diarist {}, setup, counts_steps: true))
+  whole = every_step_of(stress.run(Diarist {}, setup))
   _ = retraced(setup, whole)
   simulate(replay: "task_panic(History.begin, {each(1, 10)})", () => {
     expect stress.retrace(Diarist {}, setup, whole) is none
@@ -201,7 +231,7 @@ test "a report's steps are those of the calls that it shows, until the marked on
 ) with Diary = Entries {} {
   module = Diarist { misuses_at: misuses_at.map(count => Int(count)) }
   setup = Setup { threads: 2 * threads, cap: 2, calls: :drawn(15), seed }
-  run = stress.run(module, setup, counts_steps: true)
+  run = stress.run(module, setup)
   seen = Diary.all()
   problem = verdict.find_problem(setup.cap, run) else return
   found = report.failure(setup, run.record, problem)
@@ -213,16 +243,22 @@ test "a report's steps are those of the calls that it shows, until the marked on
     .filter(entry => shown.has(entry.step.began) and entry.returned <= returned_before_mark)
     .map(entry => entry.step)
 
-  wanted = found.wanted else panic("the run counted its steps")
-  trail = stress.retrace(module, setup, wanted) else panic("nothing stops the repeat")
+  trail = stress.retrace(module, setup, found.wanted) else panic("nothing stops the repeat")
   listed = without_locks(trail.latest)
   expect trail.latest.all(step => shown.has(step.began))
   expect listed == if trail.is_cut { expected.last_items(listed.size) } else { expected[..] }
   expect not trail.is_cut or trail.latest.size == 200
 }
 
-test "counting its steps doesn't change a run" (threads: Few, seed: stress.Seed) {
-  counted = stress.run(Student {}, small(threads, seed), counts_steps: true)
-  expect stress.run(Student {}, small(threads, seed)).record
-    == Record { ..counted.record, steps: none }
+test "watching a run doesn't change it, and finds as many steps as the scheduler counted" (
+  threads: Few,
+  seed: stress.Seed,
+) {
+  run = stress.run(Student {}, small(threads, seed))
+  _ = stress.retrace(Student {}, small(threads, seed), Wanted {
+    receiver: none,
+    run_steps: 1 << 40,
+  })
+
+  expect History.record() == run.record
 }

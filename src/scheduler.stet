@@ -44,6 +44,7 @@ pub shared port Turns = Schedule {
   reset,
   running,
   fault,
+  steps_begun,
   is_open,
   start,
   step,
@@ -72,6 +73,9 @@ pub type Schedule {
   steps_left: Int = 0,
   current: Thread = 0,
   ready: List<Thread> = [],
+  // For each thread, whether the first thing that it does when it goes on is a kernel step.
+  is_at_kernel: List<Bool> = [],
+  kernel_steps: Int = 0,
   threads: Size = 0,
   unfinished: Int = 0,
   crowds: Map<Gate, Crowd> = Map(),
@@ -107,14 +111,14 @@ pub fn run_threads(count: Size, work: concurrent fn(Thread) fails Halted) {
   })
 }
 
-// Gives the other threads a chance to run.
-pub fn preempt() {
+// Gives the other threads a chance to run. `is_at_kernel` says that a kernel step comes next.
+pub fn preempt(is_at_kernel: Bool = false) {
   // A limit on CPU time has to be able to tell a long turn from a loop that takes no steps. A
   // halted run doesn't yield, so that the limit also stops a module that catches the halt and
   // loops.
   if is_over() or not tasks.yield_now() { fail Halted {} }
   thread = Turns.running()
-  Turns.step()
+  Turns.step(is_at_kernel)
   wait_for_turn(thread)
 }
 
@@ -152,6 +156,9 @@ fn Schedule.running(self) -> Thread uses nothing { @current }
 
 fn Schedule.fault(self) -> Fault? uses nothing { @first_fault }
 
+// Counts the kernel steps that threads were let go on to. The run may have ended during the last.
+fn Schedule.steps_begun(self) -> Int uses nothing { @kernel_steps }
+
 fn Schedule.is_open(self, gate: Gate) -> Bool uses nothing {
   (@crowds.get(gate)?.inside.size else 0) < room(gate)
 }
@@ -163,21 +170,26 @@ fn Schedule.halt(edit self, fault: Fault) { @first_fault = @first_fault else fau
 
 fn Schedule.start(edit self, count: Size) {
   @ready = List.filled_by(count, thread => thread)
+  @is_at_kernel = List.filled(count, false)
   @threads = count
   @unfinished = count
   @switch()
 }
 
-fn Schedule.step(edit self) {
+fn Schedule.step(edit self, is_at_kernel: Bool) {
   @idle_steps += 1
   if @idle_steps > @patience or (@is_timed and @has_stalled()) { @halt(:livelock) }
   if @first_fault is not none { return }
 
+  @is_at_kernel[@current] = is_at_kernel
   @steps_left -= 1
-  if @steps_left == 0 {
-    @ready.push(@current)
-    @switch()
-  }
+  if @steps_left > 0 { return @go_on() }
+  @ready.push(@current)
+  @switch()
+}
+
+fn Schedule.go_on(edit self) {
+  if replace(edit @is_at_kernel[@current], false) { @kernel_steps += 1 }
 }
 
 fn Schedule.has_stalled(edit self) -> Bool {
@@ -232,5 +244,6 @@ fn Schedule.switch(edit self) {
 
   @current = @ready.swap_remove(@rng.below(@ready.size))
   @steps_left = 1 + @rng.below(@longest_turn)
+  @go_on()
   turn_begun.derive(@current).wake_all()
 }

@@ -56,11 +56,10 @@ pub fn shrink(
 // Seeds are always tried from 1 up, so the one that's kept is the lowest.
 fn Shrinker.still_fails(edit self, module: any Subsystem, lines: [CallLine], rivals: Int?) -> Bool {
   var setup = Setup { ..@smallest.setup, calls: :written(copy lines) }
-  counts_steps = @smallest.report.wanted is not none  // A trial may take that run's place.
   for seed in 1..=seeds_to_try(setup, rivals) {
     if @calls_left <= 0 { fail StoppedEarly {} }
     setup.seed = seed
-    (calls_made, result) = run_trial(module, setup, @patience, counts_steps)
+    (calls_made, result) = run_trial(module, setup, @patience)
     @calls_left -= calls_made
 
     failure = result else continue
@@ -84,14 +83,9 @@ fn seeds_to_try(setup: Setup, rivals: Int?) -> Int {
 
 // Returns how many calls the run made, and how it failed. The module has its grade already, so a
 // trial that the grader can't finish only ends the shrinking.
-fn run_trial(
-  module: any Subsystem,
-  setup: Setup,
-  patience: Patience,
-  counts_steps: Bool,
-) -> (Int, Failure?) {
+fn run_trial(module: any Subsystem, setup: Setup, patience: Patience) -> (Int, Failure?) {
   tasks.isolated(() => {
-    run = stress.run(module, setup, patience, counts_steps)
+    run = stress.run(module, setup, patience)
     (run.calls_made(), Failure.of(setup, run))
   }) catch _ {
     fail StoppedEarly {}

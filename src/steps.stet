@@ -17,7 +17,7 @@ pub type Access =
 // `began` and `caller` are those of the call that took the step. `on` is the thread that it names.
 pub data Step { began: Int, caller: Thread, on: Thread, access: Access }
 
-// What a run does with its steps. Even counting them slows it by a sixth.
+// What a run does once it has taken a step. Even counting them there slows it by a sixth or more.
 pub type Watch = nothing | count | list(Wanted)
 
 // Which of a run's steps are wanted. They end with the run's `run_steps`th step, or at the tick

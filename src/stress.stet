@@ -96,16 +96,9 @@ fn has_room_for_calls(setup: Setup) -> Bool {
   runtime.reserve(Size.of(bytes) else return false, is_lasting: false) is not none
 }
 
-// `retrace` needs a run whose steps were counted.
-pub fn run(
-  module: any Subsystem,
-  setup: Setup,
-  patience: Patience = Patience {},
-  counts_steps: Bool = false,
-) -> Run {
+pub fn run(module: any Subsystem, setup: Setup, patience: Patience = Patience {}) -> Run {
   if not has_room_for_calls(setup) { fail TooLarge { setup } }
-  watch: Watch = if counts_steps { :count } else { :nothing }
-  first = run_once(module, setup, patience, watch)
+  first = run_once(module, setup, patience, :nothing)
   if not first.is_out_of_memory() { return first }
 
   // A stop doesn't say whether the run's limit was reached or the process's. So the module is only
@@ -113,7 +106,8 @@ pub fn run(
   // the limit, and if the run is then stopped again.
   has_room = runtime.reserve(3 * patience.memory_limit(setup), is_lasting: false) is not none
   if has_room {
-    second = run_once(module, setup, patience, watch)
+    // A lack of memory can end a run in the middle of a step, so this one counts those it finishes.
+    second = run_once(module, setup, patience, :count)
     if second.is_out_of_memory() { return second }
   }
 
@@ -136,14 +130,22 @@ pub fn retrace(
 
   generous = Patience { ..patience, cpu: patience.cpu * 4, memory: patience.memory * 2 }
   History.reset(0, :nothing)  // A repeat that can't even begin mustn't find an earlier trail.
-  tasks.isolated(() => _ = play(module, setup, generous, :list(wanted))) catch _ {}
-  History.trail()
+  cause = tasks.isolated(() => play(module, setup, generous, :list(wanted))) catch _ { none }
+  (trail, has_last_step) = History.trail()
+
+  // A run that misuses the kernel or runs out of stack may never finish the last step that it
+  // began.
+  has_crashed_again =
+    cause is some(:fault(_) | :panic(_)) and Turns.steps_begun() == wanted.run_steps
+  if has_last_step or has_crashed_again { trail } else { none }
 }
 
 fn run_once(module: any Subsystem, setup: Setup, patience: Patience, watch: Watch) -> Run {
   cause = play(module, setup, patience, watch)
   crash = cause.map(found => Crash { thread: Turns.running(), cause: found })
-  Run { record: History.record(), crash }
+  var record = History.record()
+  if watch is :nothing { record.steps = Turns.steps_begun() }
+  Run { record, crash }
 }
 
 fn play(module: any Subsystem, setup: Setup, patience: Patience, watch: Watch) -> Cause? {

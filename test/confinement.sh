@@ -71,8 +71,9 @@ expect_refused 'student uses src/grade' 'import ./grade
 import ./plan' '_ = grade.grade(self, plan.parse("", 0)) catch _ {}'
 expect_refused 'student uses src/shrink' 'import ./shrink { Failure }
 import ./report { Report }
+import ./steps { Wanted }
 import ./stress { Setup }' '_ = shrink.shrink(self, Failure { setup, way: none, report: blank })' '
-const blank = Report { details: "", plan: "", wanted: none }
+const blank = Report { details: "", plan: "", wanted: Wanted { receiver: none, run_steps: 0 } }
 const setup = Setup { threads: 1, cap: 0, calls: :drawn(1), seed: 0 }'
 expect_refused 'student uses tasks' 'import tasks' '_ = tasks.yield_now()'
 expect_refused 'accesses `student.Tally`' '' 'Tally.add()' '
@@ -100,7 +101,7 @@ Quiet is History {
   fn is_watching(self) -> Bool { false }
   fn note_step(self, _caller: Thread, _on: Thread, _access: Access) -> Bool { false }
   fn record(self) -> Record { Record { histories: [], open: [] } }
-  fn trail(self) -> Trail? { none }
+  fn trail(self) -> (Trail, Bool) { (Trail.new(), false) }
 }'
 
 # Nor may it provide any other port that the grader has, or later gets.

@@ -25,6 +25,7 @@ fn go_wrong(thread: Thread, signal: Ordinary) {
     5 => _ = recurse(thread)
     6 => for _ in 0..50_000 { _ = kernel.blocked(thread) }
     7 => panic("seven")
+    8 => for _ in 0..1000 { _ = kernel.blocked(thread) }
     else => {}
   }
 }
@@ -88,6 +89,12 @@ STET_MEMORY=32M ./grader plan --steps > out
 grep -q '^PASSED: 1 run' out
 echo '0: post 7 to 0' >> plan
 expect_steps 'Their last 200 steps were:' env STET_MEMORY=32M ./grader
+
+# No call returns until nearly all of this run's 1,000,000 steps have been taken.
+printf 'threads 1000\ncaps 1\nseeds 1\n' > plan
+for thread in $(seq 0 999); do echo "$thread: post 8 to $thread"; done >> plan
+./grader plan > plain
+./grader plan --steps | diff plain -
 
 # The report shows some 10,000 calls, of a run of 50,000.
 printf 'threads 1000\ncaps 5000\nseeds 1-4\n' > plan
