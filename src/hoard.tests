@@ -1,10 +1,12 @@
 // Tests the limit on a module's memory, with a module that's correct but for what it holds.
 import sim
 import ./kernel
+import ./misuse { Misbehaving, Misuse, short_patience }
 import ./reference { Reference }
 import ./signals { Delivery, Mask, Ordinary, Posting, Thread }
 import ./stress { Patience, Setup }
 import ./subsystem { Subsystem }
+import ./verdict
 
 type Store = list | text | boxed | map | deque | frozen | frozen_text
 
@@ -73,4 +75,50 @@ test "a module is held to its limit, however it stores its bytes" (store: Store,
   sim.allow_panics(2)  // A run that's out of memory is tried twice.
   expect cause_of_crash(store, pieces, limit / 4) is none
   expect cause_of_crash(store, pieces, limit * 4) is some(:out_of_memory)
+}
+
+shared port Appetite = Hunger { eats }
+
+type Hunger { is_fed: Bool = false }
+
+fn Hunger.eats(edit self) -> Bool { not replace(edit @is_fed, true) }
+
+// It runs out of memory in the first delivery that it ever takes, and from then on makes another
+// mistake or none. So it's like a module that's stopped for memory in one try and not in the next.
+data Fickle { later: Misuse? }
+
+Fickle is Subsystem {
+  fn post(self, receiver: Thread, signal: Ordinary) { Reference {}.post(receiver, signal) }
+
+  fn post_queued(self, receiver: Thread, posting: Posting) -> Bool {
+    Reference {}.post_queued(receiver, posting)
+  }
+
+  fn block(self, thread: Thread, mask: Mask) { Reference {}.block(thread, mask) }
+
+  fn unblock(self, thread: Thread, mask: Mask) { Reference {}.unblock(thread, mask) }
+
+  fn pending(self, thread: Thread) -> Mask { Reference {}.pending(thread) }
+
+  fn deliver(self, thread: Thread) -> Delivery? {
+    chosen: Misuse? = if Appetite.eats() { :allocates_forever } else { @later }
+    if chosen is some(misuse) { return Misbehaving { misuse }.deliver(thread) }
+    Reference {}.deliver(thread)
+  }
+}
+
+type Few = Int where 1 <= it <= 3
+
+test "a run that the grader has room for gets a verdict, however its second try ends" (
+  later: Misuse?,
+  threads: Few,
+  seed: stress.Seed,
+) with Appetite = Hunger {} {
+  sim.allow_panics(4)
+  setup = Setup { threads, cap: 0, calls: :drawn(3), seed }
+  problem = verdict.find_problem(0, stress.run(Fickle { later }, setup, short_patience))
+  expect (problem is none) == (later is none)
+
+  // It's the verdict on a module that only makes the later mistake.
+  expect problem == verdict.find_problem(0, stress.run(Fickle { later }, setup, short_patience))
 }
