@@ -180,8 +180,8 @@ test "a trial that's stopped from outside only ends the shrinking" {
   first = failure_of(module, six_calls) else panic("the run passed")
   expected = report_on(module, posting([2, 3, 4], seed: 1))
 
-  // The first trial begins five calls.
-  simulate(replay: "task_panic(History.begin, 6)", () => {
+  // This stops the second trial in the grader's own work, which is never tried again.
+  simulate(replay: "task_panic(History.reset, 2)", () => {
     expect text_of(shrink(module, first))
       == "{expected}# Shrunk from 6 calls to 3, and stopped early.\n"
   })

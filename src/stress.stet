@@ -101,17 +101,18 @@ pub fn run(module: any Subsystem, setup: Setup, patience: Patience = Patience {}
   first = run_once(module, setup, patience, :nothing)
   if not first.is_out_of_memory() { return first }
 
-  // A stop doesn't say whether the run's limit was reached or the process's. So the module is only
-  // blamed if the process has room for all that the limit allows, which may briefly be three times
-  // the limit, and if the run is then stopped again.
-  has_room = runtime.reserve(3 * patience.memory_limit(setup), is_lasting: false) is not none
-  if has_room {
-    // A lack of memory can end a run in the middle of a step, so this one counts those it finishes.
-    second = run_once(module, setup, patience, :count)
-    if second.is_out_of_memory() { return second }
-  }
+  require_room(patience.memory_limit(setup))
 
-  fail Interrupted { reason: :memory }
+  // Memory is measured by sampling, so the second try may end in another way, and that one stands.
+  // A lack of memory can come in the middle of a step, so this try counts the steps it finishes.
+  run_once(module, setup, patience, :count)
+}
+
+// A stop doesn't say whether the module's limit was reached or the process's. So the module is only
+// blamed if the process has room for all that the limit allows, which may briefly be three times
+// it.
+fn require_room(limit: Size) {
+  if runtime.reserve(3 * limit, is_lasting: false) is none { fail Interrupted { reason: :memory } }
 }
 
 fn Run.is_out_of_memory(self) -> Bool { @crash?.cause is some(:out_of_memory) }
