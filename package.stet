@@ -11,6 +11,7 @@ limits src/main.stet
   only src/kernel, src/reference, src/stress may use src/scheduler.stet
   only src/grade, src/shrink may use src/stress.run
   only src/grade may use src/stress.retrace
+  only src/grade may use src/stress.try_alone
   only src/grade may use src/shrink.stet
   only src/main may use src/grade.stet
   only src/kernel, src/stress may use src/history.stet

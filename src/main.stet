@@ -6,7 +6,7 @@ import cli
 import io
 import system
 import ./flawed { Flaw, Flawed }
-import ./grade { Extras, Grade, grade }
+import ./grade { Extras, Grade, build_and_grade, grade }
 import ./history { History }
 import ./judge { TooCostly }
 import ./memory { Memory }
@@ -45,7 +45,7 @@ fn grade_chosen(options: Options, to_run: Plan) -> Grade uses tasks, History, Me
     return :failed("FAILED: the module has an atomic block, so it wasn't run. Use kernel.lock.\n")
   }
 
-  grade(Student {}, to_run, extras)
+  build_and_grade(() => Student {}, to_run, extras)
 }
 
 // Prints the message on standard error, with any control characters escaped, and returns the code.

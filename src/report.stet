@@ -1,4 +1,5 @@
 // Tells a student what went wrong in a run, and how to repeat it.
+import tasks
 import unicode
 import ./calls { Answer, Call, request_text }
 import ./history { OpenCall, Overflow, Record }
@@ -7,7 +8,7 @@ import ./plan
 import ./scheduler { Fault }
 import ./signals { Posting, Thread, mask_text }
 import ./steps { Access, Trail, Wanted }
-import ./stress { Crash, Setup }
+import ./stress { Cause, Crash, Setup }
 import ./verdict { Problem }
 
 // `wanted` picks out the steps of the calls that `details` shows.
@@ -31,6 +32,20 @@ pub fn failure(setup: Setup, record: Record, problem: Problem) -> Report {
   }
 
   Report { details, plan: plan.text_for(setup), wanted: steps_behind(record, problem) }
+}
+
+// The whole report on a module whose record couldn't be built.
+pub fn unbuilt_text(cause: Cause) -> Text {
+  trouble = match cause {
+    // That's where the record is built, and a student has nothing to look for there.
+    :panic(stop) if stop.kind == "Where" and stop.file == "src/main.stet" => "was false"
+    :panic(stop) => panic_text(stop)
+    :busy_loop => "kept computing"
+    :out_of_memory => "used too much memory"
+    :fault(_) => panic("a check on fields can't call the kernel")
+  }
+
+  "FAILED: the check on the module's fields {trouble}, so the module wasn't run.\n"
 }
 
 fn steps_behind(record: Record, problem: Problem) -> Wanted {
@@ -86,10 +101,7 @@ fn describe_crash(record: Record, crash: Crash) -> Text {
     :fault(fault) => fault_text(fault, crash.thread)
     :busy_loop => "thread {crash.thread} kept computing without a call to the kernel"
     :out_of_memory => "the module used too much memory, and thread {crash.thread} asked for more"
-    :panic(stop) => {
-      reason = if stop.message.is_empty() { stop.kind } else { stop.message }
-      "thread {crash.thread} panicked at {stop.file}:{stop.line}: {reason}"
-    }
+    :panic(stop) => "thread {crash.thread} {panic_text(stop)}"
   }
 
   text.add(".\n\nThese calls hadn't returned:\n")
@@ -102,6 +114,11 @@ fn describe_crash(record: Record, crash: Crash) -> Text {
   }
 
   text
+}
+
+fn panic_text(stop: tasks.StopDetails) -> Text {
+  reason = if stop.message.is_empty() { stop.kind } else { stop.message }
+  "panicked at {stop.file}:{stop.line}: {reason}"
 }
 
 fn open_calls(record: Record) -> List<OpenCall> {

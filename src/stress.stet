@@ -117,6 +117,14 @@ fn require_room(limit: Size) {
 
 fn Run.is_out_of_memory(self) -> Bool { @crash?.cause is some(:out_of_memory) }
 
+// Runs a module's code that isn't in any call, under the same limits. Returns what stopped it.
+pub fn try_alone(work: concurrent fn(), patience: Patience = Patience {}) -> Cause? {
+  limits = tasks.Limits { cpu: :per_slice(patience.cpu), memory: patience.memory }
+  cause = contain(limits, () => work())
+  if cause is some(:out_of_memory) { require_room(patience.memory) }
+  cause
+}
+
 // Repeats a run of this setup to list some of its steps. Returns none if it's stopped too soon.
 //
 // A setup always gives the same steps, but a limit on time doesn't always strike at the same one.

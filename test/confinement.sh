@@ -67,6 +67,8 @@ expect_refused 'student uses src/stress.run' 'import ./stress { Setup }' \
 expect_refused 'student uses src/stress.retrace' 'import ./steps { Wanted }
 import ./stress { Setup }' '_ = stress.retrace(self, setup, Wanted { receiver, run_steps: 1 })' '
 const setup = Setup { threads: 1, cap: 0, calls: :drawn(1), seed: 0 }'
+expect_refused 'student uses src/stress.try_alone' 'import ./stress' \
+  '_ = stress.try_alone(() => {}) catch _ {}'
 expect_refused 'student uses src/grade' 'import ./grade
 import ./plan' '_ = grade.grade(self, plan.parse("", 0)) catch _ {}'
 expect_refused 'student uses src/shrink' 'import ./shrink { Failure }
