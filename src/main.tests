@@ -961,3 +961,36 @@ test "the worked solution passes the same calls" with scenarios {
     expect run_command("-", input: merging_race("1-100")) == CommandResult { exit_code: 0, stdout }
   })
 }
+
+test "a run of too many threads gets no grade" with scenarios {
+  with_tool(() => {
+    stderr = "sigstress: no grade, since a run may have at most 100,000 threads, not 100,001\n"
+    expect run_command("-", input: "threads 2 100001\ncaps 1\nseeds 1\n0: deliver\n")
+      == CommandResult { exit_code: 3, stderr }
+  })
+}
+
+test "a failure before such a run is reported as usual" with scenarios {
+  with_tool(() => {
+    input = "threads 1 100001\ncaps 1\nseeds 1\n0: post 40 with payload 1 to 0\n"
+    stdout = """
+      FAILED: no sequential order explains these calls on thread 0's signals.
+
+         began  ended  thread  call                    answer
+      >  1      2      0       post 40 with payload 1  full
+
+      No order gets past the call that's marked with >. One order reaches it with
+      \{} pending, \{} blocked and 0 of 1 queued,
+      and then the answer should be: accepted.
+
+      This plan repeats the run:
+      threads 1
+      caps 1
+      seeds 1
+      0: post 40 with payload 1 to 0
+
+      """
+    expect run_command("- --flaw wasted-slot", input: input)
+      == CommandResult { exit_code: 1, stdout }
+  })
+}

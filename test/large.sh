@@ -9,6 +9,13 @@ grep -q '^PASSED: 1 run' out
 printf 'threads 100000\ncaps 1\ncalls 1\nseeds 1\n' | timeout 60 "$PROGRAM" - > out
 grep -q '^PASSED: 1 run' out
 
+# Starting this many would take longer than a module may compute, so it gets no grade.
+code=0
+printf 'threads 4000000\ncaps 1\ncalls 1\nseeds 1\n' | "$PROGRAM" - --reference > out 2> err || code=$?
+test "$code" = 3 || { echo "4,000,000 threads: exit code $code: $(head -n 1 out)"; exit 1; }
+test ! -s out
+grep -q '100,000' err
+
 # One thread never has to switch, and a long run of it mustn't be taken for an endless loop.
 printf 'threads 1\ncaps 1000000\ncalls 200000\nseeds 2-3\n' | "$PROGRAM" - > out
 grep -q '^PASSED: 2 runs' out
