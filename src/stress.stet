@@ -97,6 +97,8 @@ fn has_room_for_calls(setup: Setup) -> Bool {
 }
 
 pub fn run(module: any Subsystem, setup: Setup, patience: Patience = Patience {}) -> Run {
+  claim before play(_, started, _, _) { started.threads <= 100_000 }
+
   if not has_room_for_calls(setup) { fail TooLarge { setup } }
   first = run_once(module, setup, patience, :nothing)
   if not first.is_out_of_memory() { return first }
