@@ -4,7 +4,7 @@ import ./judge { TooCostly }
 import ./plan { Plan }
 import ./report { unbuilt_text }
 import ./shrink { Failure }
-import ./stress { Interrupted, TooLarge }
+import ./stress { Interrupted, TooLarge, TooManyThreads }
 import ./subsystem { Subsystem }
 
 pub type Grade = passed(Totals) | failed(report: Text)
@@ -36,6 +36,7 @@ pub fn grade(module: any Subsystem, plan: Plan, extras: Extras = Extras {}) -> G
       tasks.StopReport(stop) => fail Interrupted { reason: stop.reason }
       Interrupted(stop) => fail stop
       TooLarge(run) => fail run
+      TooManyThreads(run) => fail run
       TooCostly(history) => fail history
     }
   }

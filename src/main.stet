@@ -14,7 +14,7 @@ import ./plan { InvalidPlan, Plan }
 import ./reference { Reference }
 import ./scheduler { Turns }
 import ./screen
-import ./stress { Interrupted, Setup, TooLarge }
+import ./stress { Interrupted, Setup, TooLarge, TooManyThreads, most_threads }
 import ./student { Student }
 
 // Stresses the student's signal module, and prints the first history that no sequential order
@@ -75,6 +75,7 @@ fn main() -> u8 {
     reason = match e {
       Interrupted(stop) => "a run was stopped: {stop.reason}"
       TooLarge(run) => "there isn't the memory for {size_text(run.setup)}"
+      TooManyThreads(run) => "a run may have at most {most_threads.with_commas()} threads, not {run.threads.with_commas()}"
       TooCostly(_) => "a history left over {judge.most_prefixes.with_commas()} orders in doubt"
     }
 

@@ -79,6 +79,11 @@ pub fn Run.calls_made(self) -> Int {
 // memory.
 pub data Interrupted { reason: tasks.StopReason }
 
+// Starting the threads uses the module's CPU time, and millions would use all that it has.
+pub const most_threads = 100_000
+
+pub data TooManyThreads { threads: Count }
+
 // The grader hasn't the memory for this run's calls.
 pub data TooLarge { setup: Setup }
 
@@ -98,7 +103,9 @@ fn has_room_for_calls(setup: Setup) -> Bool {
 
 pub fn run(module: any Subsystem, setup: Setup, patience: Patience = Patience {}) -> Run {
   claim before play(_, started, _, _) { started.threads <= 100_000 }
+  claim (fails TooManyThreads) == (setup.threads > 100_000)
 
+  if setup.threads > most_threads { fail TooManyThreads { threads: setup.threads } }
   if not has_room_for_calls(setup) { fail TooLarge { setup } }
   first = run_once(module, setup, patience, :nothing)
   if not first.is_out_of_memory() { return first }

@@ -66,16 +66,25 @@ for threads in $(seq 0 8 56); do
       STET_MEMORY=1G "$PROGRAM" - > out 2> err || code=$?
     test "$code" = 3
     test ! -s out
-    grep -q "no grade, since there isn't the memory for" err
+    if [ $((1 << threads)) -gt 100000 ]; then
+      grep -q 'no grade, since a run may have at most 100,000 threads' err
+    else
+      grep -q "no grade, since there isn't the memory for" err
+    fi
   done
 done
 
-# Nor do that many threads fit if most of them have no calls of their own.
+# Threads count against the limit, and against memory, even if they have no calls of their own.
 code=0
 printf 'threads %s\ncaps 1\n0: deliver\n' $((1 << 40)) |
   STET_MEMORY=1G "$PROGRAM" - > out 2> err || code=$?
 test "$code" = 3
-grep -q "the memory for 1,099,511,627,776 threads with 1 call in all" err
+grep -q 'at most 100,000 threads, not 1,099,511,627,776' err
+
+code=0
+printf 'threads 100000\ncaps 1\n0: deliver\n' | STET_MEMORY=16M "$PROGRAM" - > out 2> err || code=$?
+test "$code" = 3
+grep -q "the memory for 100,000 threads with 1 call in all" err
 
 { printf 'threads 2\ncaps 0\nseeds 1\n'; yes '1: post 5 to 0' | head -n 200000; } |
   "$PROGRAM" - > out
