@@ -185,8 +185,7 @@ fn Prefix.candidates(self, history: [Call], open: [Int]) -> List<Int> {
 
   if have_all_posted { return [@next] }
 
-  // An ordinary posting may as well wait for its own end, unless a call before that finds its
-  // signal.
+  // An ordinary posting may as well wait for its end, unless a call under way finds its signal.
   left.filter(position => {
     :post(signal) = history[position].request else return true
     position == @next or left.any(other => has(found_pending(history[other]), signal))

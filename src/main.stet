@@ -75,7 +75,10 @@ fn main() -> u8 {
     reason = match e {
       Interrupted(stop) => "a run was stopped: {stop.reason}"
       TooLarge(run) => "there isn't the memory for {size_text(run.setup)}"
-      TooManyThreads(run) => "a run may have at most {most_threads.with_commas()} threads, not {run.threads.with_commas()}"
+      TooManyThreads(run) => {
+        (most, given) = (most_threads.with_commas(), run.threads.with_commas())
+        "a run may have at most {most} threads, not {given}"
+      }
       TooCostly(_) => "a history left over {judge.most_prefixes.with_commas()} orders in doubt"
     }
 

@@ -118,8 +118,7 @@ pub fn run(module: any Subsystem, setup: Setup, patience: Patience = Patience {}
 }
 
 // A stop doesn't say whether the module's limit was reached or the process's. So the module is only
-// blamed if the process has room for all that the limit allows, which may briefly be three times
-// it.
+// blamed if the process has room for three times the limit, which a module may briefly hold.
 fn require_room(limit: Size) {
   if runtime.reserve(3 * limit, is_lasting: false) is none { fail Interrupted { reason: :memory } }
 }
@@ -127,7 +126,8 @@ fn require_room(limit: Size) {
 fn Run.is_out_of_memory(self) -> Bool { @crash?.cause is some(:out_of_memory) }
 
 // Runs a module's code that isn't in any call, under the same limits. Returns what stopped it.
-pub fn try_alone(work: concurrent fn(), patience: Patience = Patience {}) -> Cause? {
+pub fn try_alone(work: concurrent fn()) -> Cause? {
+  patience = Patience {}
   limits = tasks.Limits { cpu: :per_slice(patience.cpu), memory: patience.memory }
   cause = contain(limits, () => work())
   if cause is some(:out_of_memory) { require_room(patience.memory) }
@@ -151,8 +151,7 @@ pub fn retrace(
   cause = tasks.isolated(() => play(module, setup, generous, :list(wanted))) catch _ { none }
   (trail, has_last_step) = History.trail()
 
-  // A run that misuses the kernel or runs out of stack may never finish the last step that it
-  // began.
+  // A run that misuses the kernel or runs out of stack may not finish the last step it began.
   has_crashed_again =
     cause is some(:fault(_) | :panic(_)) and Turns.steps_begun() == wanted.run_steps
   if has_last_step or has_crashed_again { trail } else { none }
