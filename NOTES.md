@@ -5,7 +5,7 @@ None.
 
 ## Rules that must always hold
 1. A correct module is never failed, and a history that no sequential order explains is never
-   passed.
+   passed. A history that's too costly to judge gets no grade, never a guess.
 2. An ordinary signal is pending exactly when it has been posted and not yet delivered, so two
    postings before a delivery are delivered once.
 3. A receiver's queue never holds more than its cap. A posting beyond the cap fails back to its
@@ -15,7 +15,8 @@ None.
    which it posted them.
 6. The same thread count, cap, seed and calls, whether drawn or written, give the same history, so a
    student can repeat a failure. The exceptions are in rule 14.
-7. A module that crashes, hangs or eats memory gets a report. It doesn't take the grader with it.
+7. A module that crashes, hangs or eats memory gets a report, wherever in its code that happens,
+   unless it doesn't build. It doesn't take the grader with it.
 8. A shrunk report is true: its plan, run without `--shrink`, prints that same report but for the
    last line.
 9. `--shrink` never changes a grade or an exit code, and the same plan and seeds always shrink to
@@ -25,13 +26,14 @@ None.
 10. Shrinking only leaves calls out, and keeps at least one. The thread count, the cap and each
     thread's order stay.
 11. A plan without call lines, run without `--shrink` or `--steps`, prints exactly what it did
-    before there were scenarios.
+    before there were scenarios. Only the order that a report picks to reach its marked call may
+    differ, where there are several.
 12. A list of steps is true: each value is what the module really read or wrote in the reported run,
     in that order. That holds even if a limit on time ended the run.
 13. `--steps` only adds its paragraph to the report of a failed run. It never changes a grade, an
-    exit code or any other line. If the steps can't be had, since the machine stopped the repeat of
-    the run, the grade stands, and the paragraph is `Their steps can't be shown, since the grader
-    couldn't repeat the run.`
+    exit code or any other line, and brings no module nearer to any limit. If the steps can't be
+    had, since the machine stopped the repeat of the run, the grade stands, and the paragraph is
+    `Their steps can't be shown, since the grader couldn't repeat the run.`
 14. A module that's right at a limit on CPU time may fall on either side of it. One that both hangs
     and eats memory may be reported for either, and on any thread, but always fails.
 
@@ -57,6 +59,10 @@ None.
 - A module fails if it holds more than 64 MB, plus 32 KB for each thread and 1 KB for each call in
   the run. If the grader itself hasn't room for three times that, it can't tell whose fault a lack
   of memory is, and gives no grade.
+- A run that goes over that limit is made once more, and the second try is the one that's judged.
+  Memory is measured by sampling, so a module that's right at the limit may fall on either side.
+- The `where` on a module's record is tried before any run, with 2 s of CPU time and 64 MB. If it
+  fails the module, the report is one line, which `--shrink` and `--steps` don't change.
 - It also fails once the queues, between them, hold 100,000 more postings than the run has calls.
 - A module that has an `atomic` block fails without being run, since nothing could stop a panic or
   a loop inside one.
@@ -80,4 +86,5 @@ None.
   ends in a deadlock or is never released. The `enqueue` that's refused as a flood isn't, and nor is
   any kernel call after the run has ended.
 - With `--steps`, a module's `trace` also prints while the reported run is repeated. That repeat ends
-  with a kernel call that fails, so a module that then panics or loops prints another call stack.
+  with a kernel call that fails, so a module that then panics or loops prints another call stack. So
+  may one that ran out of stack.

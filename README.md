@@ -53,9 +53,18 @@ time, so grade a batch under `timeout`.
 
 Every combination is run in the order written, with seeds changing fastest and threads slowest. A
 run ends with each thread unblocking everything and taking what's left. course.plan's 3,000 runs
-take about 9 seconds. A run's whole history is kept in memory, at up to 700 bytes a call, and
-judging one that fails may take over ten times that. A run that doesn't fit in the machine, or in
-STET_MEMORY if that's set, gets no grade.
+take about 9 seconds. A run's whole history is kept in memory, at up to 700 bytes a call.
+
+Three kinds of run get no grade, and exit with 3. The plan's earlier runs are still made, and a
+failure among them is reported as usual.
+
+- A run of more than 100,000 threads, which isn't started.
+- A run that doesn't fit in the machine, or in STET_MEMORY if that's set.
+- A run whose history is too costly to judge, which is one that leaves over 10,000 orders in doubt
+  at once. A posting that overlaps its signal's delivery may have merged or not, and any number of
+  those cost little. But the doubts about two signals can be tied, as when one posting overlaps the
+  deliveries of both. Each such pair doubles the orders until a call shows those signals, so 14
+  pairs reach the limit, or fewer among many overlapping calls. No plan is known to do that.
 
 ### Scenarios
 
@@ -92,7 +101,7 @@ history, a queue over its cap, a deadlock, a panic at a given line, and each mis
 
 Shrinking ends when no single call can be left out, which usually takes seconds. It stops early once
 its trial runs have made 5,000,000 calls, which takes about half a minute, or at the first that
-hangs, eats memory, floods the queues or doesn't fit in the machine. The last line then ends like
+hangs, eats memory, floods the queues or gets no grade. The last line then ends like
 `to 9, and stopped early.` If nothing was left out, the usual report ends with `# Not shrunk.` A
 first failure that's a hang, a flood or eaten memory is never shrunk. Trials may print call stacks
 on standard error. The grade and the exit code never change.
@@ -121,8 +130,9 @@ postings. A `lock` is listed once, when it's asked for, with `waits` if it's hel
 misuses the kernel isn't listed. Nor is reading the cap, or the sample flaws' blocking and
 unblocking, which bypass the kernel.
 
-With `--shrink`, the steps are those of the run that's reported. `--steps` makes every run about a
-sixth slower, and repeats the reported one, so a hang takes twice as long to report.
+With `--shrink`, the steps are those of the run that's reported. The runs that are graded are the
+same with and without `--steps`. It only repeats the reported one afterward, so a hang takes over
+twice as long to report.
 
 ## Writing a module
 
@@ -130,7 +140,8 @@ A module is a record `Student` with the six calls in src/subsystem.stet. It keep
 kernel (src/kernel.stet), which has a pending mask, a blocked mask, a queue and a lock for each
 thread, and may switch threads before every access. A module that prints, exits or shares state of
 its own doesn't build, though the debug print `trace` works, on standard error. One with an `atomic`
-block fails. NOTES.md says how the spec is read where it leaves room.
+block fails without being run. So does one whose record has a `where` that's false, panics, loops or
+eats memory. NOTES.md says how the spec is read where it leaves room.
 
 ## What's proved, and what's tested
 
@@ -152,7 +163,11 @@ These are **proved** of the judge. Nothing is proved of any module, even the cou
   that's delivered more often than it was posted, or a sender's posting of a signal that arrives
   twice, altered, or ahead of an earlier one of that signal.
 - **The verdict** (src/verdict.stet). A run passes exactly when no crash and no queue over its cap
-  was recorded, and the search objected to no receiver's history.
+  was recorded, and the search objected to no receiver's history. It only has no verdict if the
+  search gave up, and never if it crashed.
+
+One thing is **proved** of a run (src/stress.stet): it's refused for its threads exactly when it has
+more than 100,000, and then isn't started. The exit code and the message are only tested.
 
 One thing is **proved** of shrinking: its search (src/cuts.stet) only leaves calls out of the list
 that it's given, keeps the others in order, and keeps at least one. That the printed scenario is
@@ -166,7 +181,10 @@ that a wrong history always fails, or that a correct module always passes. The r
 **tested**, and REVIEWS.md has cases that the tests miss:
 
 - That the search as a whole finds a complete order exactly when there is one, and which call it
-  blames. It's compared with a plain model that tries every order.
+  blames. That includes its choice of the orders to skip (src/outlook.stet). It's compared with a
+  plain model that tries every order, and on long drawn histories whose verdicts are known.
+- That postings of all 31 ordinary signals which may have merged are judged in little memory, and
+  that a history which is too costly gets no grade (test/judging.sh).
 - That a run's record has what the module really did, including any crash or queue over its cap.
   That every run of a plan is judged, and that its verdict is the one that's printed.
 - The reference module and the worked solution pass on generated runs, by the grader and by an
@@ -181,10 +199,12 @@ that a wrong history always fails, or that a correct module always passes. The r
   stop early is tried, and leaves the grade as it was.
 - The steps that are listed are those of the report's calls, and match what the module itself saw in
   the reported run. They end with that run even if the clock stopped it (test/steps.sh), and the
-  rest of the report is as it is without `--steps`.
+  rest of the report is as it is without `--steps`. No call that's graded takes more work with it.
 - A module that crashes, hangs, eats memory or floods the queues is reported, and its cleanups don't
   change the report. One that prints, exits, borrows the course's module, goes round the kernel or
   provides one of the grader's ports doesn't build (test/confinement.sh).
+- One that panics, loops or eats memory outside its six calls is reported or doesn't build
+  (test/outside.sh). One that both hangs and eats memory is reported (test/recursion.sh).
 - An `atomic` block is found in a module's source exactly when it has one. The libraries that it
   imports aren't searched.
 - A run that doesn't fit in memory gets no grade.
@@ -193,4 +213,4 @@ These are **checked at run time**, on each run: the cap at every `enqueue`, the 
 limits on a module's steps, time and memory.
 
 A pass covers the schedules that were tried, and no others. Any number of threads may be in calls at
-once, but at most 8 on one receiver, which keeps the search short enough to always finish.
+once, but at most 8 on one receiver, since the search doubles with each.

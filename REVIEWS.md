@@ -1,5 +1,8 @@
 # Reviews
 
+Bugs 1, 2, 6 and 7 are fixed, and bug 3 is now allowed by rule 14 in NOTES.md. Bugs 4 and 5 and the
+gaps for the owner are open.
+
 ## 2027-01-07, at 5b74ff8
 
 ### What I tried
