@@ -73,9 +73,11 @@ None.
 - A printed history is one receiver's. Its times are ticks of a clock that all receivers share, so
   they have gaps.
 - A panic, an endless loop or a lack of memory also prints its call stack on standard error.
+- Running out of stack is reported as a panic, `Depth`, sometimes with no line.
 - A payload is one byte.
-- A plan's line is a call if it begins with a number and a colon. Spaces around the colon and inside
-  a mask's braces don't matter. A mask may repeat a signal, but a range can't run backward.
+- A plan's line is a call if it begins with a number and a colon. Spaces around the colon and
+  between a mask's signals don't matter, but a range can't have any, so `{32 - 40}` is refused. A
+  mask may repeat a signal, but a range can't run backward.
 - A scenario with a `calls` line is refused with that line's number.
 - Two panics fail the same way if they're at the same line of the same file. Two misuses of the
   kernel do if they're of the same kind, whichever threads or slots they name. A run fails in just

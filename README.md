@@ -59,7 +59,8 @@ Three kinds of run get no grade, and exit with 3. The plan's earlier runs are st
 failure among them is reported as usual.
 
 - A run of more than 100,000 threads, which isn't started.
-- A run that doesn't fit in the machine, or in STET_MEMORY if that's set.
+- A run that doesn't fit in the machine, or in STET_MEMORY if that's set. STET_MEMORY doesn't limit
+  the reading of a plan.
 - A run whose history is too costly to judge, which is one that leaves over 10,000 orders in doubt
   at once. A posting that overlaps its signal's delivery may have merged or not, and any number of
   those cost little. But the doubts about two signals can be tied, as when one posting overlaps the
@@ -143,6 +144,9 @@ its own doesn't build, though the debug print `trace` works, on standard error. 
 block fails without being run. So does one whose record has a `where` that's false, panics, loops or
 eats memory. NOTES.md says how the spec is read where it leaves room.
 
+A module can `embed` the project's files, the course's module among them, and spell them out in its
+`--steps` report.
+
 ## What's proved, and what's tested
 
 The judge decides whether a history is explained, by searching for a sequential order of its calls.
@@ -178,7 +182,7 @@ it was given, or all if there were fewer, in order, and knows whether there were
 
 The proofs stop there, and say nothing of a judge that panics or never finishes. So it isn't proved
 that a wrong history always fails, or that a correct module always passes. The rest is only
-**tested**, and REVIEWS.md has cases that the tests miss:
+**tested**:
 
 - That the search as a whole finds a complete order exactly when there is one, and which call it
   blames. That includes its choice of the orders to skip (src/outlook.stet). It's compared with a
@@ -213,4 +217,5 @@ These are **checked at run time**, on each run: the cap at every `enqueue`, the 
 limits on a module's steps, time and memory.
 
 A pass covers the schedules that were tried, and no others. Any number of threads may be in calls at
-once, but at most 8 on one receiver, since the search doubles with each.
+once, but at most 8 on one receiver, since the search doubles with each. So a mistake that needs nine
+callers on one receiver is never found.
