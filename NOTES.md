@@ -13,77 +13,77 @@ None.
 4. A delivery takes the lowest-numbered signal that's pending and unblocked.
 5. A sender's postings of a queued signal each arrive once, with their payloads, in the order in
    which it posted them.
-6. The same thread count, cap, seed and calls, whether drawn or written, give the same history, so a
-   student can repeat a failure. The exceptions are in rule 14.
-7. A module that crashes, hangs or eats memory gets a report, wherever in its code that happens,
+6. A module that crashes, hangs or eats memory gets a report, wherever in its code that happens,
    unless it doesn't build. It doesn't take the grader with it.
-8. A shrunk report is true: its plan, run without `--shrink`, prints that same report but for the
-   last line.
-9. `--shrink` never changes a grade or an exit code, and the same plan and seeds always shrink to
-   the same report, with one exception. A trial that doesn't fit in the machine stops shrinking
-   early, so one with more memory may shrink further. The same goes for a trial that's on the edge
-   of a limit on CPU time.
-10. Shrinking only leaves calls out, and keeps at least one. The thread count, the cap and each
-    thread's order stay.
-11. A plan without call lines, run without `--shrink` or `--steps`, prints exactly what it did
-    before there were scenarios. Only the order that a report picks to reach its marked call may
-    differ, where there are several.
-12. A list of steps is true: each value is what the module really read or wrote in the reported run,
-    in that order. That holds even if a limit on time ended the run.
-13. `--steps` only adds its paragraph to the report of a failed run. It never changes a grade, an
-    exit code or any other line, and brings no module nearer to any limit. If the steps can't be
-    had, since the machine stopped the repeat of the run, the grade stands, and the paragraph is
-    `Their steps can't be shown, since the grader couldn't repeat the run.`
-14. A module that's right at a limit on CPU time may fall on either side of it. One that both hangs
-    and eats memory may be reported for either, and on any thread, but always fails.
+7. The same thread count, cap, seed and calls, whether drawn or written, give the same history, so a
+   student can repeat a failure. The plan in an earlier version's report still repeats its run and
+   that report. Only the order that it picks to reach its marked call may differ, if there are
+   several.
+8. `--shrink` and `--steps` never change a grade or an exit code.
+9. Shrinking only leaves calls out, and keeps at least one. The thread count, the cap and each
+   thread's order stay. The same plan and seeds always shrink to the same report, and that report is
+   true: its plan, run without `--shrink`, prints it again but for the last line.
+10. `--steps` only adds its paragraph to the report of a failed run, and brings no module nearer to
+    any limit. The list is true: each value is what the module really read or wrote in the reported
+    run, in that order, even if a limit on time ended the run.
+11. Only a limit on time or memory may make a result vary, and only in these ways:
+    - A module that's right at a limit on CPU time may fall on either side of it. So may one that's
+      right at the limit on memory, which is measured by sampling. A run that goes over that limit
+      is made once more, and the second try is the one that's judged.
+    - A module that both hangs and eats memory may be reported for either, and on any thread, but
+      always fails.
+    - A trial that doesn't fit in the machine, or is on the edge of a limit on CPU time, stops
+      shrinking early. So another machine may shrink further.
+    - If the machine stops the repeat that lists a run's steps, the grade stands, and the paragraph
+      is `Their steps can't be shown, since the grader couldn't repeat the run.`
 
 ## Other rules
-- The student's module is one Stet file, src/student.stet, which is built into the grader and keeps
-  its state in the simulated kernel's memory.
+
+### Signals
 - A sender's order holds among its postings of the same number. If it posts 40 and then 35, 35
   arrives first, as in POSIX.
 - If two senders post the same queued number, either may arrive first, even if one posting returned
   before the other began.
 - Unblocking only changes the mask. A thread takes deliveries by a call of their own.
-- A module is judged by its answers, so it may keep its pending bits as it likes inside a call. Only
-  the cap is checked in the kernel's memory itself.
-- A slow module passes as long as its calls keep returning, since a grade shouldn't depend on the
-  machine.
-- The course's plan tries a cap of 100, to catch a module whose queues only hold a few postings.
 - The cap counts a receiver's queued postings of all numbers together, and no ordinary signal.
-- A queued signal's bit is in the pending mask while the queue holds a posting of it.
 - Every signal can be blocked, and a blocked signal can still be posted. A thread starts with none
   pending and none blocked, and may post to itself.
+- A module is judged by its answers, so it may keep its pending bits as it likes inside a call. Only
+  the cap is checked in the kernel's memory itself.
+
+### A module's limits
 - A module counts as hung once it uses 2 s of CPU time between two kernel calls, or once no call
   has returned for 100,000 steps for each thread, or for 5 s of CPU time and 1 ms for each thread.
 - A module fails if it holds more than 64 MB, plus 32 KB for each thread and 1 KB for each call in
   the run. If the grader itself hasn't room for three times that, it can't tell whose fault a lack
   of memory is, and gives no grade.
-- A run that goes over that limit is made once more, and the second try is the one that's judged.
-  Memory is measured by sampling, so a module that's right at the limit may fall on either side.
-- The `where` on a module's record is tried before any run, with 2 s of CPU time and 64 MB. If it
-  fails the module, the report is one line, which `--shrink` and `--steps` don't change.
-- It also fails once the queues, between them, hold 100,000 more postings than the run has calls.
-- A module that has an `atomic` block fails without being run, since nothing could stop a panic or
-  a loop inside one.
-- Of a run's problems, a crash or a hang is reported first, then the unexplained history that went
-  wrong earliest, and then a queue that went over its cap.
-- A crash's report names what first ended the run. After that, every kernel call fails, even one
-  from a module's cleanup.
-- A printed history is one receiver's. Its times are ticks of a clock that all receivers share, so
-  they have gaps.
-- A panic, an endless loop or a lack of memory also prints its call stack on standard error.
-- Running out of stack is reported as a panic, `Depth`, sometimes with no line.
-- A payload is one byte.
+- A module fails once the queues, between them, hold 100,000 more postings than the run has calls.
+- The `where` on a module's record is tried before any run, with 2 s of CPU time and 64 MB.
+
+### Plans
+- The course's plan tries a cap of 100, to catch a module whose queues only hold a few postings.
 - A plan's line is a call if it begins with a number and a colon. Spaces around the colon and
   between a mask's signals don't matter, but a range can't have any, so `{32 - 40}` is refused. A
   mask may repeat a signal, but a range can't run backward.
 - A scenario with a `calls` line is refused with that line's number.
+
+### Reports
+- Of a run's problems, a crash or a hang is reported first, then the unexplained history that went
+  wrong earliest, and then a queue that went over its cap.
+- A crash's report names what first ended the run. After that, every kernel call fails, even one
+  from a module's cleanup.
+- Running out of stack is reported as a panic, `Depth`, sometimes with no line.
+- A module that fails without being run gets a report of one line, which `--shrink` and `--steps`
+  don't change.
+- A printed history is one receiver's. Its times are ticks of a clock that all receivers share, so
+  they have gaps.
+- A panic, an endless loop or a lack of memory also prints its call stack on standard error.
+
+### Shrinking and steps
 - Two panics fail the same way if they're at the same line of the same file. Two misuses of the
   kernel do if they're of the same kind, whichever threads or slots they name. A run fails in just
   one way, which is the one that its report gives.
 - A call that never returned counts among the calls that shrinking's trials have made.
-- If shrinking stops early before it has left anything out, the last line is `# Not shrunk.`
 - An `enqueue` that takes a queue over its cap is listed among the steps, and so is a `lock` that
   ends in a deadlock or is never released. The `enqueue` that's refused as a flood isn't, and nor is
   any kernel call after the run has ended.
