@@ -994,3 +994,219 @@ test "a failure before such a run is reported as usual" with scenarios {
       == CommandResult { exit_code: 1, stdout }
   })
 }
+
+test "a scenario may have CR LF, spare spaces and a repeated signal" with scenarios {
+  with_tool(() => {
+    input = "threads 2\r\ncaps 1\r\nseeds 1-3\r\n0 : block \{ 40 40 35-36 }\r\n"
+      + "0:post 40 with payload 0 to 0\r\n0: post 35 with payload 255 to 0\r\n"
+      + "0: post 5 to 0\r\n0: deliver\r\n0: deliver\r\n"
+    stdout = "PASSED: 3 runs, 39 calls, 3 postings refused at a cap.\n"
+    expect run_command("-", input: input) == CommandResult { exit_code: 0, stdout }
+  })
+}
+
+test "a range that has spaces or runs backward is refused" with scenarios {
+  with_tool(() => {
+    expect run_command("-", input: "threads 2\ncaps 1\nseeds 1\n1: block \{32 - 40}\n")
+      == refused(`bad plan: line 4: a signal must be from 1 to 63, not ""`)
+    expect run_command("-", input: "threads 2\ncaps 1\nseeds 9-3\n")
+      == refused("bad plan: line 3: the range 9-3 runs backward")
+  })
+}
+
+test "a run of more calls than any machine holds gets no grade" with scenarios {
+  with_tool(() => {
+    input = "threads 2\ncaps 1\ncalls 1000000000000000\nseeds 1\n"
+    reason = "there isn't the memory for 2 threads with 1,000,000,000,000,000 calls each"
+    expect run_command("- --reference", input: input)
+      == CommandResult { exit_code: 3, stderr: "sigstress: no grade, since {reason}\n" }
+  })
+}
+
+test "the steps show a refused posting that set its bit" with scenarios {
+  with_tool(() => {
+    input = """
+      threads 1
+      caps 0
+      seeds 1
+      0: post 40 with payload 1 to 0
+      0: read pending
+      """
+    stdout = """
+      FAILED: no sequential order explains these calls on thread 0's signals.
+
+         began  ended  thread  call                    answer
+         1      2      0       post 40 with payload 1  full
+      >  3      4      0       read pending            \{40}
+
+      No order gets past the call that's marked with >. One order reaches it with
+      \{} pending, \{} blocked and 0 of 0 queued,
+      and then the answer should be: \{}.
+
+      Their steps were:
+        began  thread  step             on  value
+        1      0       lock             0
+        1      0       read queue size  0   0
+        1      0       read pending     0   \{}
+        1      0       write pending    0   \{40}
+        1      0       unlock           0
+        3      0       read pending     0   \{40}
+
+      This plan repeats the run:
+      threads 1
+      caps 0
+      seeds 1
+      0: post 40 with payload 1 to 0
+      0: read pending
+
+      """
+    expect run_command("- --flaw refusal-sets-bit --steps", input: input)
+      == CommandResult { exit_code: 1, stdout }
+  })
+}
+
+test "a posting that's stranded in the queue shows as its thread is drained" with scenarios {
+  with_tool(() => {
+    input = """
+      threads 1
+      caps 2
+      seeds 4
+      0: post 40 with payload 1 to 0
+      0: post 40 with payload 2 to 0
+      """
+    stdout = """
+      FAILED: no sequential order explains these calls on thread 0's signals.
+
+         began  ended  thread  call                    answer
+         1      2      0       post 40 with payload 1  accepted
+         3      4      0       post 40 with payload 2  accepted
+         5      6      0       unblock \{1-63}          done
+         7      8      0       deliver                 40 with payload 1 from thread 0
+      >  9      10     0       deliver                 nothing
+
+      No order gets past the call that's marked with >. One order reaches it with
+      \{40} pending, \{} blocked and 1 of 2 queued,
+      and then it should deliver signal 40.
+
+      This plan repeats the run:
+      threads 1
+      caps 2
+      seeds 4
+      0: post 40 with payload 1 to 0
+      0: post 40 with payload 2 to 0
+
+      """
+    expect run_command("- --flaw clears-bit-early", input: input)
+      == CommandResult { exit_code: 1, stdout }
+  })
+}
+
+test "shrinking keeps all five postings that a flaw needs" with scenarios {
+  with_tool(() => {
+    input = """
+      threads 1
+      caps 0
+      seeds 9
+      0: post 1 to 0
+      0: read pending
+      0: post 2 to 0
+      0: post 3 to 0
+      0: block \{9}
+      0: post 4 to 0
+      0: post 5 to 0
+      """
+    stdout = """
+      FAILED: no sequential order explains these calls on thread 0's signals.
+
+         began  ended  thread  call            answer
+         1      2      0       post 1          done
+         3      4      0       post 2          done
+         5      6      0       post 3          done
+         7      8      0       post 4          done
+         9      10     0       post 5          done
+         11     12     0       unblock \{1-63}  done
+         13     14     0       deliver         1
+         15     16     0       deliver         2
+         17     18     0       deliver         3
+         19     20     0       deliver         4
+      >  21     22     0       deliver         nothing
+
+      No order gets past the call that's marked with >. One order reaches it with
+      \{5} pending, \{} blocked and 0 of 0 queued,
+      and then it should deliver signal 5.
+
+      This plan repeats the run:
+      threads 1
+      caps 0
+      seeds 1
+      0: post 1 to 0
+      0: post 2 to 0
+      0: post 3 to 0
+      0: post 4 to 0
+      0: post 5 to 0
+      # Shrunk from 7 calls to 5.
+
+      """
+    expect run_command("- --flaw drops-fifth --shrink", input: input)
+      == CommandResult { exit_code: 1, stdout }
+  })
+}
+
+test "the steps show a delivery that took no lock crossing a posting" with scenarios {
+  with_tool(() => {
+    input = """
+      threads 2
+      caps 0
+      seeds 1-100
+      0: post 5 to 0
+      0: deliver
+      1: post 9 to 0
+      """
+    stdout = """
+      FAILED: no sequential order explains these calls on thread 0's signals.
+
+         began  ended  thread  call            answer
+         1      3      0       post 5          done
+         2      6      1       post 9          done
+         4      5      0       deliver         5
+         8      9      0       unblock \{1-63}  done
+      >  11     12     0       deliver         5
+
+      No order gets past the call that's marked with >. One order reaches it with
+      \{9} pending, \{} blocked and 0 of 0 queued,
+      and then it should deliver signal 9.
+
+      Their steps were:
+        began  thread  step           on  value
+        1      0       lock           0
+        1      0       read pending   0   \{}
+        1      0       write pending  0   \{5}
+        2      1       lock           0   waits
+        1      0       unlock         0
+        4      0       read pending   0   \{5}
+        4      0       read blocked   0   \{}
+        4      0       read queue     0   0
+        2      1       read pending   0   \{5}
+        4      0       read pending   0   \{5}
+        4      0       write pending  0   \{}
+        2      1       write pending  0   \{5 9}
+        2      1       unlock         0
+        11     0       read pending   0   \{5 9}
+        11     0       read blocked   0   \{}
+        11     0       read queue     0   0
+        11     0       read pending   0   \{5 9}
+        11     0       write pending  0   \{9}
+
+      This plan repeats the run:
+      threads 2
+      caps 0
+      seeds 7
+      0: post 5 to 0
+      0: deliver
+      1: post 9 to 0
+
+      """
+    expect run_command("- --flaw unlocked-deliver --steps", input: input)
+      == CommandResult { exit_code: 1, stdout }
+  })
+}
