@@ -85,11 +85,11 @@ pub fn unlock(thread: Thread) {
 
 fn step(thread: Thread) {
   if thread >= Memory.thread_count() { scheduler.halt(:no_such_thread(thread)) }
-  scheduler.preempt(is_at_kernel: true)
+  scheduler.preempt(is_before_step: true)
 }
 
 // A run that's only repeated for its steps ends with the last one that's wanted.
 fn note(thread: Thread, access: Access) {
   if not History.is_watching() { return }
-  if History.note_step(Turns.running(), thread, access) { scheduler.abandon() }
+  if History.note_step(Turns.running(), thread, access) { scheduler.cut_off() }
 }

@@ -82,7 +82,7 @@ pub Misbehaving is Subsystem {
   }
 }
 
-pub const short_patience = Patience { steps: 100, cpu: 200ms, memory: 1 << 20, postings: 50 }
+pub const short_patience = Patience { preemptions: 100, cpu: 200ms, memory: 1 << 20, postings: 50 }
 
 pub fn run_with(misuse: Misuse, setup: Setup) -> Run {
   stress.run(Misbehaving { misuse }, setup, short_patience)

@@ -268,7 +268,7 @@ fn has_violation(module: any Subsystem, cap: Size, seed: stress.Seed) -> Bool {
   scripts = workload.scripts(edit rng, threads: 3, length: 12)
   Memory.reset(3, cap, room: 1000)
   History.reset(3, :nothing)
-  Turns.reset(rng, patience: 1000, is_timed: true)
+  Turns.reset(rng, most_idle: 1000, is_timed: true)
 
   with Recorded = RecordedCalls {} {
     scheduler.run_threads(

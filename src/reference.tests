@@ -53,7 +53,7 @@ fn random_request(edit rng: random.Rng, thread: Thread) -> Request {
 test "at every step, the pending mask is exact and the queue is within its cap" {
   seed = each(0..4)
   with Memory = ControlBlocks.new(threads, cap: each(0, 1, 3), room: 1000),
-      Turns = Schedule.new(random.new(seed), patience: 1000),
+      Turns = Schedule.new(random.new(seed), most_idle: 1000),
       Seen = Undelivered {} {
     simulate(() => always(queue_is_sound, () => scheduler.run_threads(threads, thread => {
       var rng = random.stream(seed, thread)

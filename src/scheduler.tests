@@ -1,18 +1,18 @@
 import sim
 
-shared port Trace = Steps { add, threads }
+shared port Trace = Visits { add, threads }
 
-type Steps { taken: List<Thread> = [] }
+type Visits { taken: List<Thread> = [] }
 
-fn Steps.add(edit self, thread: Thread) { @taken.push(thread) }
+fn Visits.add(edit self, thread: Thread) { @taken.push(thread) }
 
-fn Steps.threads(self) -> List<Thread> { @taken }
+fn Visits.threads(self) -> List<Thread> { @taken }
 
-fn seeded(seed: Int) -> Schedule { Schedule.new(random.new(seed), patience: 1000) }
+fn seeded(seed: Int) -> Schedule { Schedule.new(random.new(seed), most_idle: 1000) }
 
-// Returns the order in which three threads take four steps each.
+// Returns the order in which three threads get past four preemptions each.
 fn order_for(seed: Int) -> List<Thread> {
-  with Turns = seeded(seed), Trace = Steps {} {
+  with Turns = seeded(seed), Trace = Visits {} {
     run_threads(
       3,
       thread => for _ in 0..4 {
@@ -24,7 +24,7 @@ fn order_for(seed: Int) -> List<Thread> {
   }
 }
 
-test "every thread takes all its steps" (seed: Int) {
+test "every thread gets past all its preemptions" (seed: Int) {
   expect order_for(seed).sorted() == [0, 0, 0, 0, 1, 1, 1, 1, 2, 2, 2, 2]
 }
 
@@ -40,7 +40,7 @@ test "a seed gives one order, however the runtime orders the tasks" {
 
 test "a gate lets in as many threads as it has room for, and no more" {
   gate = each(Gate.lock(0), Gate.calls(0))
-  with Turns = seeded(each(0..5)), Trace = Steps {} {
+  with Turns = seeded(each(0..5)), Trace = Visits {} {
     run_threads(20, thread => {
       enter(gate)
       Trace.add(thread)
@@ -84,13 +84,13 @@ test "nor can it release a lock twice, or one that another thread holds" {
 test "threads that can never go on are a deadlock" {
   with Turns = seeded(each(0..5)) {
     expect run_threads(3, _ => enter(:lock(0))) fails Halted { .. }
-    expect Turns.fault() == :deadlock
+    expect Turns.halted_by() == :fault(:deadlock)
   }
 }
 
 test "threads that spin are a livelock" with Turns = seeded(0) {
   expect run_threads(3, _ => loop { preempt() }) fails Halted { .. }
-  expect Turns.fault() == :livelock
+  expect Turns.halted_by() == :fault(:livelock)
 }
 
 test "a thread that ignores a halt can't undo it" with Turns = seeded(0) {
@@ -99,5 +99,15 @@ test "a thread that ignores a halt can't undo it" with Turns = seeded(0) {
     halt(:no_such_slot(2)) catch _ {}
   }) fails Halted { .. }
 
-  expect Turns.fault() == :no_such_slot(1)
+  expect Turns.halted_by() == :fault(:no_such_slot(1))
+}
+
+test "a run that's cut off has no fault, even if a thread goes on to misuse the kernel"
+    with Turns = seeded(0) {
+  expect run_threads(3, _ => {
+    cut_off() catch _ {}
+    halt(:no_such_slot(1))
+  }) fails Halted { .. }
+
+  expect Turns.halted_by() == :cut_off
 }

@@ -6,7 +6,7 @@ import ./calls { Answer, Request }
 import ./history { History, Record }
 import ./memory { Memory }
 import ./scenario { CallLine }
-import ./scheduler { Fault, Halted, Turns }
+import ./scheduler { Fault, Halt, Halted, Turns }
 import ./signals { Thread }
 import ./steps { Trail, Wanted, Watch }
 import ./subsystem { Subsystem }
@@ -48,9 +48,9 @@ fn Setup.prepare(self) -> (List<List<Action>>, random.Rng) {
 
 // When a module counts as running away. Each is far beyond what any working call needs.
 pub data Patience {
-  // For each thread, the steps that may pass without any call returning.
-  steps: Size = 100_000,
-  // The CPU time that a module may use between two steps.
+  // For each thread, the preemptions that may pass without any call returning.
+  preemptions: Size = 100_000,
+  // The CPU time that a module may use between two preemptions.
   cpu: Duration = 2s,
   // The bytes that a module may hold, on top of what the run's size calls for.
   memory: Size = 64 << 20,
@@ -169,7 +169,7 @@ fn play(module: any Subsystem, setup: Setup, patience: Patience, watch: Watch) -
   (scripts, rng) = setup.prepare()
   Memory.reset(setup.threads, setup.cap, room: patience.postings + setup.call_count())
   History.reset(setup.threads, watch)
-  Turns.reset(rng, patience.steps * setup.threads, is_timed: watch is not :list(_))
+  Turns.reset(rng, patience.preemptions * setup.threads, is_timed: watch is not :list(_))
 
   limits = tasks.Limits { cpu: :per_slice(patience.cpu), memory: patience.memory_limit(setup) }
   contain(limits, () => run_scripts(module, scripts))
@@ -179,7 +179,7 @@ fn contain(limits: tasks.Limits, work: concurrent fn() fails Halted) -> Cause? {
   // `count_frozen: false` would double the speed, but let a module hoard `Frozen` values unchecked.
   tasks.isolated(limits, f: work) catch failure {
     return match failure {
-      Halted(_) => :fault(Turns.fault() else fail Interrupted { reason: :canceled })
+      Halted(_) => cause_of(Turns.halted_by() else fail Interrupted { reason: :canceled })
       tasks.StopReport(report) => match report.reason {
         :panic => unless_halted(:panic(runtime.last_stop() else panic("the run was just stopped")))
         :cpu => unless_halted(:busy_loop)
@@ -193,8 +193,13 @@ fn contain(limits: tasks.Limits, work: concurrent fn() fails Halted) -> Cause? {
 }
 
 // A module that panics or runs away after its halt is reported for what halted it.
-fn unless_halted(cause: Cause) -> Cause {
-  if Turns.fault() is some(fault) { :fault(fault) } else { cause }
+fn unless_halted(cause: Cause) -> Cause? {
+  if Turns.halted_by() is some(halt) { cause_of(halt) } else { cause }
+}
+
+table cause_of(halt: Halt) -> Cause? {
+  :fault(fault) => :fault(fault)
+  :cut_off      => none
 }
 
 fn run_scripts(module: any Subsystem, scripts: [List<Action>]) {

@@ -35,7 +35,7 @@ test "a setup gives one history, however the runtime orders the tasks" {
 
 test "a run that's stopped once from outside is made again, and isn't blamed on the module" {
   setup = Setup { threads: 3, cap: 2, calls: :drawn(4), seed: 7 }
-  operation = each("Turns.enter", "Turns.step", "Turns.finish", "History.begin", "History.end")
+  operation = each("Turns.enter", "Turns.preempt", "Turns.finish", "History.begin", "History.end")
   expected = Run { record: run(Reference {}, setup).record, crash: none }
   simulate(replay: "task_panic({operation}, {each(1..=6)})", () => {
     expect run(Reference {}, setup) == expected
