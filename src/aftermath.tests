@@ -84,7 +84,7 @@ fn report_on(module: Guarded, seed: stress.Seed) -> Text {
   setup = Setup { threads: 3, cap: 1, calls: :drawn(5), seed }
   run = stress.run(module, setup, Patience { cpu: 50ms })
   problem = verdict.find_problem(setup.cap, run) else panic("thread 1 takes a delivery")
-  report.failure(setup, run.record, problem).text()
+  report.failure(setup, run, problem).text()
 }
 
 test "cleanups make no difference to the report" (

@@ -10,6 +10,8 @@ pub shared port History = Recorder {
   note_overflow,
   is_watching,
   note_step,
+  now,
+  steps_finished,
   record,
   trail,
 }
@@ -29,14 +31,14 @@ pub data Record {
   open: List<OpenCall?>,
   // The first one, if there were any.
   overflow: Overflow? = none,
-  // How many kernel steps the calls took. The Recorder only counts them while it's watching.
-  steps: Int = 0,
 }
 
 pub type Recorder {
   so_far: Record,
   clock: Int = 0,
   watch: Watch = :nothing,
+  // The kernel steps that were finished while it was watching.
+  finished: Int = 0,
   listed: Trail = Trail.new(),
 }
 
@@ -72,19 +74,22 @@ fn Recorder.note_overflow(edit self, caller: Thread, queue: Thread) {
 
 fn Recorder.is_watching(self) -> Bool uses nothing { @watch is not :nothing }
 
-// Returns true if steps are wanted, and the last of them has now been taken.
+// Notes a step that's finished. Returns true if steps are wanted, and their cutoff is reached.
 fn Recorder.note_step(edit self, caller: Thread, on: Thread, access: Access) -> Bool {
-  @so_far.steps += 1
+  @finished += 1
   :list(wanted) = @watch else return false
   call = @so_far.open[caller] else panic("a module only runs inside a call")
   if wanted.has(call.receiver, call.began, now: @clock) {
     @listed.add(Step { began: call.began, caller, on, access })
   }
 
-  wanted.is_over(@so_far.steps, now: @clock)
+  wanted.cutoff.is_reached(@finished, now: @clock)
 }
 
-// Returns the steps that were listed, and whether the run has got as far as the last that's wanted.
-fn Recorder.trail(self) -> (Trail, Bool) uses nothing {
-  (@listed, @watch is :list(wanted) and wanted.is_over(@so_far.steps, now: @clock))
+fn Recorder.now(self) -> Int uses nothing { @clock }
+
+fn Recorder.steps_finished(self) -> Int? uses nothing {
+  if @is_watching() { @finished } else { none }
 }
+
+fn Recorder.trail(self) -> Trail uses nothing { @listed }

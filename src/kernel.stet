@@ -88,7 +88,7 @@ fn step(thread: Thread) {
   scheduler.preempt(is_before_step: true)
 }
 
-// A run that's only repeated for its steps ends with the last one that's wanted.
+// A run that's only repeated for its steps ends where src/cutoff.stet says.
 fn note(thread: Thread, access: Access) {
   if not History.is_watching() { return }
   if History.note_step(Turns.running(), thread, access) { scheduler.cut_off() }

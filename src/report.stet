@@ -2,13 +2,14 @@
 import tasks
 import unicode
 import ./calls { Answer, Call, request_text }
+import ./cutoff { Cutoff }
 import ./history { OpenCall, Overflow, Record }
 import ./judge { Objection, Unexplained }
 import ./plan
 import ./scheduler { Fault }
 import ./signals { Posting, Thread, mask_text }
 import ./steps { Access, Trail, Wanted }
-import ./stress { Cause, Crash, Setup }
+import ./stress { Cause, Crash, Run, Setup }
 import ./verdict { Problem }
 
 // `wanted` picks out the steps of the calls that `details` shows.
@@ -23,7 +24,8 @@ pub fn Report.text_with_steps(self, trail: Trail?) -> Text {
 
 fn Report.ending(self) -> Text { "This plan repeats the run:\n{@plan}" }
 
-pub fn failure(setup: Setup, record: Record, problem: Problem) -> Report {
+pub fn failure(setup: Setup, run: Run, problem: Problem) -> Report {
+  record = run.record
   details = match problem {
     :unexplained(receiver, found) =>
       describe_unexplained(receiver, record.histories[receiver], found)
@@ -31,7 +33,7 @@ pub fn failure(setup: Setup, record: Record, problem: Problem) -> Report {
     :crash(crash) => describe_crash(record, crash)
   }
 
-  Report { details, plan: plan.text_for(setup), wanted: steps_behind(record, problem) }
+  Report { details, plan: plan.text_for(setup), wanted: steps_behind(run, problem) }
 }
 
 // The whole report on a module whose record couldn't be built.
@@ -48,22 +50,21 @@ pub fn unbuilt_text(cause: Cause) -> Text {
   "FAILED: the check on the module's fields {trouble}, so the module wasn't run.\n"
 }
 
-fn steps_behind(record: Record, problem: Problem) -> Wanted {
-  run_steps = record.steps
+fn steps_behind(run: Run, problem: Problem) -> Wanted {
+  record = run.record
   match problem {
-    :unexplained(receiver, found) => Wanted {
-      receiver,
-      until: record.histories[receiver][found.position].ended,
-      run_steps,
+    :unexplained(receiver, found) => {
+      marked = record.histories[receiver][found.position]
+      Wanted { receiver, cutoff: Cutoff { run: run.steps, mark: marked.ended } }
     }
     :overflow(overflow) => Wanted {
       receiver: overflow.call.receiver,
-      until: overflowing_call(record, overflow).ended,
-      run_steps,
+      cutoff: Cutoff { run: run.steps, mark: overflowing_call(record, overflow).ended },
     }
-    :crash(crash) => {
-      others = Set.of(open_calls(record).map(call => call.began))
-      Wanted { receiver: suspect(record, crash)?.receiver, others, run_steps }
+    :crash(crash) => Wanted {
+      receiver: suspect(record, crash)?.receiver,
+      others: Set.of(open_calls(record).map(call => call.began)),
+      cutoff: Cutoff { run: run.steps },
     }
   }
 }

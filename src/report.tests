@@ -1,14 +1,18 @@
 import sim
+import ./cutoff { StepCounts }
 import ./misuse { Misbehaving, Misuse, run_with, short_patience }
 import ./signals { bit }
 import ./steps { Step }
-import ./stress { Run }
 
 const setup = Setup { threads: 1, cap: 0, calls: :drawn(1), seed: 3 }
+const nine_steps = StepCounts { begun: 9 }
+
+fn run_of(histories: [List<Call>], open: [OpenCall?], crash: Crash?) -> Run {
+  Run { record: Record { histories: copy histories, open: copy open }, crash, steps: nine_steps }
+}
 
 fn report_on(run: Run) -> Text {
-  failure(setup, run.record, verdict.find_problem(setup.cap, run) else panic("the run passed"))
-    .text()
+  failure(setup, run, verdict.find_problem(setup.cap, run) else panic("the run passed")).text()
 }
 
 test "a report shows the calls up to the blamed one, with those that overlap it" {
@@ -19,7 +23,7 @@ test "a report shows the calls up to the blamed one, with those that overlap it"
     Call { caller: 1, request: :post(2), answer: :done, began: 6, ended: 8 },
     Call { caller: 0, request: :block(bit(5)), answer: :done, began: 9, ended: 10 },
   ]
-  expect report_on(Run { record: Record { histories: [history], open: [] }, crash: none }) == """
+  expect report_on(run_of([history], open: [], crash: none)) == """
     FAILED: no sequential order explains these calls on thread 0's signals.
 
        began  ended  thread  call     answer
@@ -72,20 +76,19 @@ test "a crash's report shows the calls under way, and those that led up to it" {
     none,
   ]
   crash = Crash { thread: each(0, 2), cause: :fault(:deadlock) }
-  expect report_on(Run { record: Record { histories: [[], [posted], []], open }, crash })
-    .starts_with("""
-      FAILED: the threads are deadlocked.
+  expect report_on(run_of([[], [posted], []], open, crash)).starts_with("""
+    FAILED: the threads are deadlocked.
 
-      These calls hadn't returned:
-        thread 1, since 3: deliver
-        thread 0, since 4: post 5, to thread 1
+    These calls hadn't returned:
+      thread 1, since 3: deliver
+      thread 0, since 4: post 5, to thread 1
 
-      These calls on thread 1's signals had returned:
-        began  ended  thread  call    answer
-        1      2      0       post 9  done
+    These calls on thread 1's signals had returned:
+      began  ended  thread  call    answer
+      1      2      0       post 9  done
 
-      This plan repeats the run:
-      """)
+    This plan repeats the run:
+    """)
 }
 
 table headline(misuse: Misuse) -> Str {
@@ -125,15 +128,15 @@ test "a crash's steps are those of the calls under way, and of those that led up
     OpenCall { caller: 1, receiver: 1, request: :deliver, began: 3 },
     none,
   ]
-  record = Record { histories: [[], [], []], open, steps: 9 }
   (thread, receiver) = each((0, 2), (1, 1), (2, 1))
-  expect failure(setup, record, :crash(Crash { thread, cause: :fault(:deadlock) })).wanted
-    == Wanted { receiver, others: Set.of([3, 4]), run_steps: 9 }
+  crash = Crash { thread, cause: :fault(:deadlock) }
+  expect failure(setup, run_of([[], [], []], open, crash), :crash(crash)).wanted
+    == Wanted { receiver, others: Set.of([3, 4]), cutoff: Cutoff { run: nine_steps } }
 }
 
 fn steps_paragraph(misuse: Misuse) -> Text {
   run = stress.run(Misbehaving { misuse }, setup, short_patience)
-  report = failure(setup, run.record, verdict.find_problem(0, run) else panic("the run passed"))
+  report = failure(setup, run, verdict.find_problem(0, run) else panic("the run passed"))
   trail = stress.retrace(Misbehaving { misuse }, setup, report.wanted, short_patience)
 
   (before, some(after)) = report.text().cut_text("This plan") else panic("it has no plan")

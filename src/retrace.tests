@@ -1,5 +1,6 @@
 // Tests that repeating a run lists the steps that the module took the first time.
 import sim
+import ./cutoff { Cutoff, StepCounts }
 import ./history { History }
 import ./kernel
 import ./misuse { Misbehaving, Misuse, short_patience }
@@ -36,7 +37,7 @@ test "a crashed run's steps leave out a misuse, and all that follows it" {
   run = stress.run(Misbehaving { misuse }, one_delivery, short_patience)
   expect run.crash is not none
 
-  wanted = Wanted { receiver: 0, run_steps: run.record.steps }
+  wanted = Wanted { receiver: 0, cutoff: Cutoff { run: run.steps } }
   expect stress.retrace(Misbehaving { misuse }, one_delivery, wanted, short_patience) is some(trail)
     and trail.latest.map(step => step.access) == steps_before_crash(misuse)
 }
@@ -70,7 +71,7 @@ test "a step that a lack of memory cut short isn't counted" with Diary = Entries
   sim.allow_panics(2)  // A run that's out of memory is tried twice.
   run = stress.run(Copier {}, one_delivery, stress.Patience { memory: 1 << 20 })
   expect run.crash?.cause is some(:out_of_memory)
-  expect run.record.steps == 2000 + Diary.all().size / 2
+  expect run.steps.last_step() == 2000 + Diary.all().size / 2
 }
 
 // What a module itself saw of its steps, each with the calls that had returned by then.
@@ -143,7 +144,7 @@ fn small(threads: Few, seed: stress.Seed) -> Setup {
 
 fn every_step_of(run: stress.Run) -> Wanted {
   calls = run.record.histories.flat_map(history => history.map(call => call.began))
-  Wanted { receiver: none, others: Set.of(calls), run_steps: run.record.steps }
+  Wanted { receiver: none, others: Set.of(calls), cutoff: Cutoff { run: run.steps } }
 }
 
 // A module can't see its own `lock` until it's granted.
@@ -189,9 +190,9 @@ test "a repeat ends at the first run's last step, wherever a limit on time put t
 ) with Diary = Entries {} {
   setup = small(threads, seed)
   whole = every_step_of(stress.run(Diarist {}, setup))
-  run_steps = Int(stop) % whole.run_steps
-  expect retraced(setup, Wanted { ..whole, run_steps }).latest
-    == retraced(setup, whole).latest[..run_steps]
+  begun = Int(stop) % whole.cutoff.run.begun
+  expect retraced(setup, Wanted { ..whole, cutoff: Cutoff { run: StepCounts { begun } } }).latest
+    == retraced(setup, whole).latest[..begun]
 }
 
 test "a repeat that's stopped from outside lists nothing" with Diary = Entries {} {
@@ -234,7 +235,7 @@ test "a report's steps are those of the calls that it shows, until the marked on
   run = stress.run(module, setup)
   seen = Diary.all()
   problem = verdict.find_problem(setup.cap, run) else return
-  found = report.failure(setup, run.record, problem)
+  found = report.failure(setup, run, problem)
 
   (shown, marked_end) = calls_shown(found.text())
   ends = run.record.histories.flat_map(history => history.map(call => call.ended)).sorted()
@@ -255,10 +256,9 @@ test "watching a run doesn't change it, and finds as many steps as the scheduler
   seed: stress.Seed,
 ) {
   run = stress.run(Student {}, small(threads, seed))
-  _ = stress.retrace(Student {}, small(threads, seed), Wanted {
-    receiver: none,
-    run_steps: 1 << 40,
-  })
+  endless = Wanted { receiver: none, cutoff: Cutoff { run: StepCounts { begun: 1 << 40 } } }
+  _ = stress.retrace(Student {}, small(threads, seed), endless)
 
   expect History.record() == run.record
+  expect History.steps_finished() == run.steps.begun
 }

@@ -23,7 +23,7 @@ pub data Failure { setup: Setup, way: Way?, report: Report }
 // Returns none if the run passed.
 pub fn Failure.of(setup: Setup, run: Run) -> Failure? {
   problem = try verdict.find_problem(setup.cap, run)
-  Failure { setup, way: way.of(problem), report: report.failure(setup, run.record, problem) }
+  Failure { setup, way: way.of(problem), report: report.failure(setup, run, problem) }
 }
 
 data StoppedEarly {}

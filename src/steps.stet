@@ -1,4 +1,5 @@
 // The kernel steps behind a failure: which of a run's steps its report lists.
+import ./cutoff { Cutoff }
 import ./signals { Mask, Posting, Thread }
 
 // What a step did, with the value that the module read or wrote.
@@ -17,30 +18,22 @@ pub type Access =
 // `began` and `caller` are those of the call that took the step. `on` is the thread that it names.
 pub data Step { began: Int, caller: Thread, on: Thread, access: Access }
 
-// What a run does once it has taken a step. Even counting them there slows it by a sixth or more.
+// What a run does with each step that it finishes.
 pub type Watch = nothing | count | list(Wanted)
 
-// Which of a run's steps are wanted. They end with the run's `run_steps`th step, or at the tick
-// `until` if that comes first.
+// Which of a run's steps are wanted.
 pub data Wanted {
   // All the calls on this thread's signals are wanted.
   receiver: Thread?,
   // So are the calls that began at these ticks.
   others: Set<Int> = Set(),
-  until: Int? = none,
-  run_steps: Int,
+  cutoff: Cutoff,
 }
 
 // Whether a step is wanted, given its call and the clock's latest tick.
 pub fn Wanted.has(self, receiver: Thread, began: Int, now: Int) -> Bool {
-  (@receiver == receiver or @others.has(began)) and not @is_past(now)
+  (@receiver == receiver or @others.has(began)) and not @cutoff.is_past_mark(now)
 }
-
-pub fn Wanted.is_over(self, steps_taken: Int, now: Int) -> Bool {
-  steps_taken >= @run_steps or @is_past(now)
-}
-
-fn Wanted.is_past(self, now: Int) -> Bool { @until is some(tick) and now >= tick }
 
 const most_listed = 200
 

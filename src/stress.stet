@@ -3,6 +3,7 @@ import random
 import runtime
 import tasks
 import ./calls { Answer, Request }
+import ./cutoff { StepCounts }
 import ./history { History, Record }
 import ./memory { Memory }
 import ./scenario { CallLine }
@@ -68,7 +69,7 @@ fn Patience.memory_limit(self, setup: Setup) -> Size {
 pub type Cause = fault(Fault) | panic(tasks.StopDetails) | busy_loop | out_of_memory
 
 pub data Crash { thread: Thread, cause: Cause }
-pub data Run { record: Record, crash: Crash? }
+pub data Run { record: Record, crash: Crash?, steps: StepCounts }
 
 // Includes the calls that drained the threads, and those that never returned.
 pub fn Run.calls_made(self) -> Int {
@@ -113,7 +114,7 @@ pub fn run(module: any Subsystem, setup: Setup, patience: Patience = Patience {}
   require_room(patience.memory_limit(setup))
 
   // Memory is measured by sampling, so the second try may end in another way, and that one stands.
-  // A lack of memory can come in the middle of a step, so this try counts the steps it finishes.
+  // `StepCounts.last_step` says why this try is watched.
   run_once(module, setup, patience, :count)
 }
 
@@ -135,34 +136,33 @@ pub fn try_alone(work: concurrent fn()) -> Cause? {
 }
 
 // Repeats a run of this setup to list some of its steps. Returns none if it's stopped too soon.
-//
-// A setup always gives the same steps, but a limit on time doesn't always strike at the same one.
-// So the repeat ends by the first run's count of steps, and its own limits are kept out of the way.
 pub fn retrace(
   module: any Subsystem,
   setup: Setup,
   wanted: Wanted,
   patience: Patience = Patience {},
 ) -> Trail? {
-  if wanted.run_steps == 0 { return Trail.new() }
+  if wanted.cutoff.run.last_step() == 0 { return Trail.new() }
 
+  // The cutoff is what ends the repeat, so its own limits are kept out of the way.
   generous = Patience { ..patience, cpu: patience.cpu * 4, memory: patience.memory * 2 }
   History.reset(0, :nothing)  // A repeat that can't even begin mustn't find an earlier trail.
   cause = tasks.isolated(() => play(module, setup, generous, :list(wanted))) catch _ { none }
-  (trail, has_last_step) = History.trail()
 
-  // A run that misuses the kernel or runs out of stack may not finish the last step it began.
-  has_crashed_again =
-    cause is some(:fault(_) | :panic(_)) and Turns.steps_begun() == wanted.run_steps
-  if has_last_step or has_crashed_again { trail } else { none }
+  has_crashed = cause is some(:fault(_) | :panic(_))
+  if not wanted.cutoff.is_covered_by(step_counts(), History.now(), has_crashed) { return none }
+  History.trail()
 }
 
 fn run_once(module: any Subsystem, setup: Setup, patience: Patience, watch: Watch) -> Run {
   cause = play(module, setup, patience, watch)
   crash = cause.map(found => Crash { thread: Turns.running(), cause: found })
-  var record = History.record()
-  if watch is :nothing { record.steps = Turns.steps_begun() }
-  Run { record, crash }
+  Run { record: History.record(), crash, steps: step_counts() }
+}
+
+// Counts the steps of the latest run.
+fn step_counts() -> StepCounts {
+  StepCounts { begun: Turns.steps_begun(), finished: History.steps_finished() }
 }
 
 fn play(module: any Subsystem, setup: Setup, patience: Patience, watch: Watch) -> Cause? {

@@ -19,27 +19,28 @@ test "a run ends with every thread drained" (threads: Few, seed: Seed) {
   }
 }
 
+fn expect_repeated(setup: Setup, expected: Run) {
+  result = run(Reference {}, setup)
+  expect result.crash is none
+  expect result.record == expected.record
+  expect result.steps.last_step() == expected.steps.last_step()
+}
+
 test "a setup gives one history, however the runtime orders the tasks" {
   setup = Setup { threads: 3, cap: 2, calls: :drawn(4), seed: 7 }
-  expected = run(Reference {}, setup).record
-  expect run(Reference {}, Setup { ..setup, seed: 8 }).record != expected
+  expected = run(Reference {}, setup)
+  expect run(Reference {}, Setup { ..setup, seed: 8 }).record != expected.record
 
   // A task_panic is a stop for memory, and no grader could tell two of them from a module's own.
   // The next test has them one at a time.
-  simulate(except: [:task_panic], () => {
-    result = run(Reference {}, setup)
-    expect result.crash is none
-    expect result.record == expected
-  })
+  simulate(except: [:task_panic], () => expect_repeated(setup, expected))
 }
 
 test "a run that's stopped once from outside is made again, and isn't blamed on the module" {
   setup = Setup { threads: 3, cap: 2, calls: :drawn(4), seed: 7 }
   operation = each("Turns.enter", "Turns.preempt", "Turns.finish", "History.begin", "History.end")
-  expected = Run { record: run(Reference {}, setup).record, crash: none }
-  simulate(replay: "task_panic({operation}, {each(1..=6)})", () => {
-    expect run(Reference {}, setup) == expected
-  })
+  expected = run(Reference {}, setup)
+  simulate(replay: "task_panic({operation}, {each(1..=6)})", () => expect_repeated(setup, expected))
 }
 
 test "calls on one receiver overlap, up to the limit" {

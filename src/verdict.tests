@@ -1,5 +1,6 @@
 import sim
 import ./calls
+import ./cutoff { StepCounts }
 import ./history { Record }
 import ./misuse { Misuse, run_with }
 import ./reference { Reference }
@@ -69,6 +70,6 @@ test "the receiver that went wrong first is the one that's reported" {
     wrong_at(1, began: 1),
     wrong_at(2, began: 3),
   ]
-  run = Run { record: Record { histories, open: [] }, crash: none }
+  run = Run { record: Record { histories, open: [] }, crash: none, steps: StepCounts { begun: 0 } }
   expect find_problem(0, run) is some(:unexplained(1, _))
 }

@@ -64,18 +64,22 @@ expect_refused 'student uses src/history.History' 'import ./history { History }'
   'History.reset(1, :nothing)'
 expect_refused 'student uses src/stress.run' 'import ./stress { Setup }' \
   '_ = stress.run(self, Setup { threads: 1, cap: 0, calls: :drawn(1), seed: 0 }) catch _ {}'
-expect_refused 'student uses src/stress.retrace' 'import ./steps { Wanted }
-import ./stress { Setup }' '_ = stress.retrace(self, setup, Wanted { receiver, run_steps: 1 })' '
+expect_refused 'student uses src/stress.retrace' 'import ./cutoff { Cutoff, StepCounts }
+import ./steps { Wanted }
+import ./stress { Setup }' '_ = stress.retrace(self, setup, wanted)' '
+const wanted = Wanted { receiver: none, cutoff: Cutoff { run: StepCounts { begun: 1 } } }
 const setup = Setup { threads: 1, cap: 0, calls: :drawn(1), seed: 0 }'
 expect_refused 'student uses src/stress.try_alone' 'import ./stress' \
   '_ = stress.try_alone(() => {}) catch _ {}'
 expect_refused 'student uses src/grade' 'import ./grade
 import ./plan' '_ = grade.grade(self, plan.parse("", 0)) catch _ {}'
 expect_refused 'student uses src/shrink' 'import ./shrink { Failure }
+import ./cutoff { Cutoff, StepCounts }
 import ./report { Report }
 import ./steps { Wanted }
 import ./stress { Setup }' '_ = shrink.shrink(self, Failure { setup, way: none, report: blank })' '
-const blank = Report { details: "", plan: "", wanted: Wanted { receiver: none, run_steps: 0 } }
+const wanted = Wanted { receiver: none, cutoff: Cutoff { run: StepCounts { begun: 0 } } }
+const blank = Report { details: "", plan: "", wanted }
 const setup = Setup { threads: 1, cap: 0, calls: :drawn(1), seed: 0 }'
 expect_refused 'student uses tasks' 'import tasks' '_ = tasks.yield_now()'
 expect_refused 'accesses `student.Tally`' '' 'Tally.add()' '
@@ -103,7 +107,9 @@ Quiet is History {
   fn is_watching(self) -> Bool { false }
   fn note_step(self, _caller: Thread, _on: Thread, _access: Access) -> Bool { false }
   fn record(self) -> Record { Record { histories: [], open: [] } }
-  fn trail(self) -> (Trail, Bool) { (Trail.new(), false) }
+  fn now(self) -> Int { 0 }
+  fn steps_finished(self) -> Int? { none }
+  fn trail(self) -> Trail { Trail.new() }
 }'
 
 # Nor may it provide any other port that the grader has, or later gets.
