@@ -185,7 +185,7 @@ that a wrong history always fails, or that a correct module always passes. The r
 **tested**:
 
 - That the search as a whole finds a complete order exactly when there is one, and which call it
-  blames. That includes its choice of the orders to skip (src/outlook.stet). It's compared with a
+  blames. That includes its choice of the orders to skip (src/skips.stet). It's compared with a
   plain model that tries every order, and on long drawn histories whose verdicts are known.
 - That postings of all 31 ordinary signals which may have merged are judged in little memory, and
   that a history which is too costly gets no grade (test/judging.sh).

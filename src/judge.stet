@@ -2,13 +2,16 @@
 //
 // An order may put a call anywhere between its beginning and its end. Receivers share no state, so
 // a run is explained exactly when each receiver's history is.
+//
+// The search doesn't try every order. All its rules for skipping one are in src/skips.stet.
+part skips
+
 import ./calls { Answer, Call }
 import ./inbox { Inbox }
 import ./order { calls_in, explains, fits, is_lawful, is_timely }
-import ./outlook { Outlook, found_pending }
 import ./rules
 import ./sender_order
-import ./signals { Posting, Signal, bit, has }
+import ./signals { Mask, Posting, Signal, bit, every_signal, has }
 
 // Why a call can't come next in an order.
 pub type Objection =
@@ -24,7 +27,11 @@ pub data Unexplained { position: Int, inbox: Inbox, objection: Objection }
 // The history left too many orders in doubt at once, so nothing is known of it.
 pub data TooCostly {}
 
-// Comparing this many prefixes takes about a second. Calls that overlap account for at most 128.
+// Comparing this many prefixes takes about a second.
+//
+// Overlapping calls can't reach it alone. At most 8 are under way on a receiver (`max_overlap` in
+// src/scheduler.stet), so beside the first call that a prefix lacks there are 7 that it may have or
+// not. That's 2^7, or 128, prefixes of one length. Only doubts about merged postings add more.
 pub const most_prefixes = 10_000
 
 // The start of an order. It has every call before position `next`, and the later ones in `ahead`,
@@ -68,47 +75,22 @@ fn Prefix.is_complete(self, history: [Call]) -> Bool {
   @next == history.size
 }
 
-// `history` has the receiver's calls in the order in which they ended.
-//
 // All the prefixes grow by a call at a time, so that those with the same calls meet, and only the
 // best of them go on. It fails if more than `most` have to.
 pub fn find_unexplained(cap: Size, history: [Call], most: Int = most_prefixes) -> Unexplained? {
-  require every i in 1..history.size { history[i - 1].ended < history[i].ended }
+  require is_in_end_order(history)
 
   due = sender_order.due_postings(history)
   open = open_calls(history)
-  outlooks = outlook.from_each(history)
-  var prefixes: List<Prefix> = [Prefix.new(cap)], furthest: Unexplained? = none
+  outlooks = outlooks_from_each(history)
+  var prefixes: List<Prefix> = [Prefix.new(cap)], blame = Blame {}
 
   while not prefixes.is_empty() {
     var longer = List<Prefix>()
     for prefix in prefixes {
       if prefix.is_complete(history) { return none }
-
-      var extensions = List<Prefix>()
-      for position in prefix.candidates(history, open[prefix.next]) {
-        extended = prefix.extend(history, due, position) catch objection {
-          if position == prefix.next and position > (furthest?.position else -1) {
-            furthest = Unexplained { position, inbox: prefix.inbox, objection }
-          }
-
-          continue
-        }
-
-        // A call that changes nothing loses nothing by coming as early as it fits.
-        if history[position].answer is :full | :nothing | :pending(_) {
-          extensions = [extended]
-          break
-        }
-
-        extensions.push(extended)
-      }
-
-      for extended in take extensions {
-        rest = extended.outlook(history, outlooks)
-        if longer.any(rival => rival.is_as_good_as(extended, rest)) { continue }
-        longer.retain(rival => not extended.is_as_good_as(rival, rest))
-        longer.push(extended)
+      for extended in take prefix.extensions(history, due, open[prefix.next], edit blame) {
+        keep_best(edit longer, extended, history, outlooks)
         if longer.size > most { fail TooCostly {} }
       }
     }
@@ -116,30 +98,48 @@ pub fn find_unexplained(cap: Size, history: [Call], most: Int = most_prefixes) -
     prefixes = longer
   }
 
-  furthest else panic("the longest order ends at a call that doesn't fit")
+  blame.furthest else panic("the longest order ends at a call that doesn't fit")
 }
 
-// Returns the outlook on the calls that aren't in the prefix.
-fn Prefix.outlook(self, history: [Call], outlooks: [Outlook]) -> Outlook {
-  own = @ahead.last_where(position => not history[position].request.is_posting())
-  var rest = outlooks[if own is some(position) { position + 1 } else { @next }]
-  for position in @ahead {
-    // This posting has been used, so it can't be counted on to set its bit later.
-    if history[position].request is :post(signal) { rest.moot &= ~bit(signal) }
+fn is_in_end_order(history: [Call]) -> Bool {
+  every i in 1..history.size { history[i - 1].ended < history[i].ended }
+}
+
+// The latest call that any prefix has been stuck at, as the first such prefix found it.
+type Blame { furthest: Unexplained? = none }
+
+// A prefix is only stuck at the first call that it lacks, since any other could still come later.
+fn Blame.note(edit self, prefix: Prefix, position: Int, objection: Objection) {
+  if position == prefix.next and position > (@furthest?.position else -1) {
+    @furthest = Unexplained { position, inbox: prefix.inbox, objection }
+  }
+}
+
+// Returns the prefixes of one more call that are worth going on with. `open` has the calls that
+// were under way as the first call that this one lacks ended.
+fn Prefix.extensions(
+  self,
+  history: [Call],
+  due: Map<Int, Int>,
+  open: [Int],
+  edit blame: Blame,
+) -> List<Prefix> {
+  proved require is_in_end_order(history) and @next < history.size
+  proved require sender_order.lists_due(history, due)
+  proved require every position in open { has_begun_by(history, position, @next) }
+
+  var extensions = List<Prefix>()
+  for position in @candidates(history, open) {
+    extended = @extend(history, due, position) catch objection {
+      blame.note(self, position, objection)
+      continue
+    }
+
+    if may_as_well_come_now(history[position]) { return [extended] }
+    extensions.push(extended)
   }
 
-  rest
-}
-
-// The calls in a prefix settle all of its inbox but which ordinary signals are pending.
-fn Prefix.is_as_good_as(self, other: Prefix, rest: Outlook) -> Bool {
-  @next == other.next and rest.favors(@inbox.pending, other.inbox.pending) and @ahead == other.ahead
-}
-
-spec fn is_in_end_order(history: [Call]) -> Bool {
-  every later in 0..history.size {
-    every earlier in 0..later { history[earlier].ended < history[later].ended }
-  }
+  extensions
 }
 
 // Whether the call at `position` had begun when the one at `ending` ended.
@@ -176,20 +176,8 @@ fn Prefix.candidates(self, history: [Call], open: [Int]) -> List<Int> {
   claim every position in result { @may_try(history, position) }
 
   left = open.filter(position => not @has(position))
-
-  // Postings that succeeded can swap places with each other, so if they're all that's under way,
-  // the one that ends first may as well come first.
-  have_all_posted = left.all(position => {
-    history[position].request.is_posting() and history[position].answer is not :full
-  })
-
-  if have_all_posted { return [@next] }
-
-  // An ordinary posting may as well wait for its end, unless a call under way finds its signal.
-  left.filter(position => {
-    :post(signal) = history[position].request else return true
-    position == @next or left.any(other => has(found_pending(history[other]), signal))
-  })
+  if are_interchangeable(history, left) { return [@next] }
+  left.filter(position => position == @next or not may_as_well_wait(history, position, left))
 }
 
 // Puts the call at `position` next, or fails if the rules would then give another answer.
