@@ -11,10 +11,12 @@ limits src/main.stet
   only src/kernel, src/reference, src/stress may use src/scheduler.stet
   only src/grade, src/shrink may use src/stress.run
   only src/grade may use src/stress.retrace
+  only src/stress may use src/capacity.has_room_for_calls
+  only src/stress may use src/setup.Setup.prepare
   only src/grade may use src/stress.try_alone
   only src/grade may use src/shrink.stet
   only src/main may use src/grade.stet
   only src/kernel, src/stress may use src/history.stet
   only src/main, src/flawed may use src/reference.stet
   only src/main may use src/flawed.stet
-  only src/grade, src/scheduler, src/shrink, src/stress may use tasks
+  only src/capacity, src/grade, src/scheduler, src/shrink, src/stress may use tasks

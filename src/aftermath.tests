@@ -1,10 +1,12 @@
 // Tests that a report names what ended the run, whatever a module's cleanups do afterward.
 import sim
 import ./kernel
+import ./patience { Patience }
 import ./reference { Reference }
 import ./report
+import ./setup { Seed, Setup }
 import ./signals { Delivery, Mask, Ordinary, Posting, Thread }
-import ./stress { Patience, Setup }
+import ./stress
 import ./subsystem { Subsystem }
 import ./verdict
 
@@ -67,7 +69,7 @@ fn make(mistake: Mistake, thread: Thread) {
   }
 }
 
-test "a correct module that releases its locks by a cleanup passes" (seed: stress.Seed) {
+test "a correct module that releases its locks by a cleanup passes" (seed: Seed) {
   module = Guarded { mistake: none, action: :unlocks }
   run = stress.run(module, Setup { threads: 3, cap: 1, calls: :drawn(20), seed })
   expect verdict.find_problem(1, run) is none
@@ -80,18 +82,14 @@ test "the thread that panics is blamed, though its lock is released afterward" {
   expect run.crash?.thread == 1
 }
 
-fn report_on(module: Guarded, seed: stress.Seed) -> Text {
+fn report_on(module: Guarded, seed: Seed) -> Text {
   setup = Setup { threads: 3, cap: 1, calls: :drawn(5), seed }
   run = stress.run(module, setup, Patience { cpu: 50ms })
   problem = verdict.find_problem(setup.cap, run) else panic("thread 1 takes a delivery")
   report.failure(setup, run, problem).text()
 }
 
-test "cleanups make no difference to the report" (
-  mistake: Mistake,
-  action: Cleanup,
-  seed: stress.Seed,
-) {
+test "cleanups make no difference to the report" (mistake: Mistake, action: Cleanup, seed: Seed) {
   sim.allow_panics(10)
   expect report_on(Guarded { mistake, action }, seed)
     == report_on(Guarded { mistake, action: :nothing }, seed)

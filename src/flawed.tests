@@ -1,4 +1,5 @@
-import ./stress { Setup }
+import ./setup { Seed, Setup }
+import ./stress
 import ./verdict
 
 test "each flaw soon gives a history that no order explains" {
@@ -13,7 +14,7 @@ test "each flaw soon gives a history that no order explains" {
   panic("the flaw wasn't found")
 }
 
-test "a race needs more than one thread" (seed: stress.Seed) {
+test "a race needs more than one thread" (seed: Seed) {
   flaw = each(Flaw.unlocked_post, Flaw.unlocked_deliver, Flaw.early_cap_check)
   run = stress.run(Flawed { flaw }, Setup { threads: 1, cap: 2, calls: :drawn(50), seed })
   expect verdict.find_problem(2, run) is none

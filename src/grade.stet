@@ -1,10 +1,11 @@
 // Runs a module against a whole plan.
 import tasks
+import ./capacity { TooLarge, TooManyThreads }
 import ./judge { TooCostly }
 import ./plan { Plan }
 import ./report { unbuilt_text }
 import ./shrink { Failure }
-import ./stress { Interrupted, TooLarge, TooManyThreads }
+import ./stress { Interrupted }
 import ./subsystem { Subsystem }
 
 pub type Grade = passed(Totals) | failed(report: Text)

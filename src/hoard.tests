@@ -2,9 +2,11 @@
 import sim
 import ./kernel
 import ./misuse { Misbehaving, Misuse, short_patience }
+import ./patience { Patience }
 import ./reference { Reference }
+import ./setup { Seed, Setup }
 import ./signals { Delivery, Mask, Ordinary, Posting, Thread }
-import ./stress { Patience, Setup }
+import ./stress
 import ./subsystem { Subsystem }
 import ./verdict
 
@@ -112,7 +114,7 @@ type Few = Int where 1 <= it <= 3
 test "a run that the grader has room for gets a verdict, however its second try ends" (
   later: Misuse?,
   threads: Few,
-  seed: stress.Seed,
+  seed: Seed,
 ) with Appetite = Hunger {} {
   sim.allow_panics(4)
   setup = Setup { threads, cap: 0, calls: :drawn(3), seed }

@@ -5,6 +5,7 @@
 import cli
 import io
 import system
+import ./capacity { TooLarge, TooManyThreads, most_threads }
 import ./flawed { Flaw, Flawed }
 import ./grade { Extras, Grade, build_and_grade, grade }
 import ./history { History }
@@ -14,7 +15,8 @@ import ./plan { InvalidPlan, Plan }
 import ./reference { Reference }
 import ./scheduler { Turns }
 import ./screen
-import ./stress { Interrupted, Setup, TooLarge, TooManyThreads, most_threads }
+import ./setup { Setup }
+import ./stress { Interrupted }
 import ./student { Student }
 
 // Stresses the student's signal module, and prints the first history that no sequential order

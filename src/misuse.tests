@@ -1,8 +1,10 @@
 // A module that misbehaves in a chosen way, for the tests of what the grader then reports.
 import ./kernel
+import ./patience { Patience }
 import ./reference { Reference }
+import ./setup { Setup }
 import ./signals { Delivery, Mask, Ordinary, Posting, Thread }
-import ./stress { Patience, Run, Setup }
+import ./stress { Run }
 import ./subsystem { Subsystem }
 
 pub type Misuse =

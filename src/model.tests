@@ -6,13 +6,14 @@ import sim
 import tasks
 import ./calls { Answer, Call, Request }
 import ./flawed { Flaw, Flawed }
+import ./history { History }
 import ./judge
 import ./memory { Memory }
 import ./reference { Reference }
 import ./scheduler { Turns }
-import ./history { History }
+import ./setup { Seed, Setup }
 import ./signals { Mask, Ordinary, Posting, bit }
-import ./stress { Setup }
+import ./stress
 import ./student { Student }
 import ./subsystem { Subsystem }
 import ./workload
@@ -81,14 +82,14 @@ type SmallCap = Int where 0 <= it <= 3
 test "the judge blames the same call as trying every order does" (
   flaw: Flaw,
   cap: SmallCap,
-  seed: stress.Seed,
+  seed: Seed,
 ) {
   run = stress.run(Flawed { flaw }, Setup { threads: 3, cap, calls: :drawn(6), seed })
   for history in run.record.histories { expect_agreement(cap, history) }
 }
 
 // Swapping two answers makes histories that are nearly right, and that no sample module gives.
-test "they also agree when two answers are swapped" (cap: SmallCap, seed: stress.Seed) {
+test "they also agree when two answers are swapped" (cap: SmallCap, seed: Seed) {
   var rng = random.new(seed)
   run = stress.run(Student {}, Setup { threads: 3, cap, calls: :drawn(6), seed })
   for history in run.record.histories {
@@ -175,7 +176,7 @@ fn drawn_request(edit rng: random.Rng, thread: Size, signal: Ordinary) -> Reques
 
 test "they also agree where postings may have merged, and any one answer may be wrong" (
   cap: SmallCap,
-  seed: stress.Seed,
+  seed: Seed,
 ) {
   var rng = random.new(seed)
   for _ in 0..10 {
@@ -209,7 +210,7 @@ test "they also agree where postings may have merged, and any one answer may be 
 type Senders = Int where 1 <= it <= 7
 
 // An order that's wrongly skipped is seldom the only one, so this takes very many calls.
-test "a long history that's explained is never blamed" (senders: Senders, seed: stress.Seed) {
+test "a long history that's explained is never blamed" (senders: Senders, seed: Seed) {
   var rng = random.new(seed), scripts = List<List<Request>>()
   highest = rng.between(2, 4)
   for thread in 0..=senders {
@@ -227,7 +228,7 @@ test "a long history that's explained is never blamed" (senders: Senders, seed: 
 test "a history of all the ordinary signals is judged rightly, in little memory" (
   senders: Senders,
   blocks: Bool,
-  seed: stress.Seed,
+  seed: Seed,
 ) {
   var rng = random.new(seed), scripts = List.filled(1 + senders, List<Request>())
   for round in 0..31 {
@@ -263,7 +264,7 @@ test "a history of all the ordinary signals is judged rightly, in little memory"
 
 // Has std record and check the calls, in place of the grader's own recorder and judge. Returns
 // whether some call on thread 0 has no explanation.
-fn has_violation(module: any Subsystem, cap: Size, seed: stress.Seed) -> Bool {
+fn has_violation(module: any Subsystem, cap: Size, seed: Seed) -> Bool {
   var rng = random.new(seed)
   scripts = workload.scripts(edit rng, threads: 3, length: 12)
   Memory.reset(3, cap, room: 1000)
@@ -308,7 +309,7 @@ fn RecordedCalls.add(edit self, take call: concurrency_check.Call<Request, Answe
 
 fn RecordedCalls.all(self) -> List<concurrency_check.Call<Request, Answer>> { @calls }
 
-test "std's checker finds an order for both correct modules" (cap: SmallCap, seed: stress.Seed) {
+test "std's checker finds an order for both correct modules" (cap: SmallCap, seed: Seed) {
   expect not has_violation(Reference {}, cap, seed)
   expect not has_violation(Student {}, cap, seed)
 }

@@ -1,6 +1,6 @@
 // Reads a plan: the thread counts, caps and seeds to try, and any calls that it writes out.
 import ./scenario { CallLine }
-import ./stress { Calls, Setup }
+import ./setup { Calls, Setup }
 
 const default_calls = 50
 

@@ -1,4 +1,5 @@
 import ./calls { Request }
+import ./setup { Count, Seed }
 
 fn setups(text: Str) -> List<Setup> {
   var all = List<Setup>()
@@ -27,10 +28,10 @@ test "a range may end at the largest seed" {
 }
 
 test "the plan that's printed for a run gives just that run" (
-  threads: stress.Count,
+  threads: Count,
   cap: Size,
-  count: stress.Count,
-  seed: stress.Seed,
+  count: Count,
+  seed: Seed,
 ) {
   setup = Setup { threads, cap, calls: :drawn(count), seed }
   expect setups(text_for(setup)) == [setup]
@@ -51,7 +52,7 @@ test "the plan that's printed for a scenario gives each thread the same calls" (
   highest: u8,
   cap: Size,
   values: List<(u8, u8, Request)>,
-  seed: stress.Seed,
+  seed: Seed,
 ) {
   threads = Int(highest) + 1
   lines = scenario.possible_calls(threads, values)

@@ -7,9 +7,10 @@ import ./history { OpenCall, Overflow, Record }
 import ./judge { Objection, Unexplained }
 import ./plan
 import ./scheduler { Fault }
+import ./setup { Setup }
 import ./signals { Posting, Thread, mask_text }
 import ./steps { Access, Trail, Wanted }
-import ./stress { Cause, Crash, Run, Setup }
+import ./stress { Cause, Crash, Run }
 import ./verdict { Problem }
 
 // `wanted` picks out the steps of the calls that `details` shows.

@@ -4,7 +4,7 @@ import ./misuse { Misbehaving, Misuse, run_with, short_patience }
 import ./signals { bit }
 import ./steps { Step }
 
-const setup = Setup { threads: 1, cap: 0, calls: :drawn(1), seed: 3 }
+const one_call = Setup { threads: 1, cap: 0, calls: :drawn(1), seed: 3 }
 const nine_steps = StepCounts { begun: 9 }
 
 fn run_of(histories: [List<Call>], open: [OpenCall?], crash: Crash?) -> Run {
@@ -12,7 +12,8 @@ fn run_of(histories: [List<Call>], open: [OpenCall?], crash: Crash?) -> Run {
 }
 
 fn report_on(run: Run) -> Text {
-  failure(setup, run, verdict.find_problem(setup.cap, run) else panic("the run passed")).text()
+  failure(one_call, run, verdict.find_problem(one_call.cap, run) else panic("the run passed"))
+    .text()
 }
 
 test "a report shows the calls up to the blamed one, with those that overlap it" {
@@ -113,13 +114,13 @@ table headline(misuse: Misuse) -> Str {
 test "each kind of misuse is named, along with the call that it was in" {
   sim.allow_panics(2)  // A run that's out of memory is tried twice.
   misuse = each(Misuse.all)
-  text = report_on(run_with(misuse, setup))
+  text = report_on(run_with(misuse, one_call))
   expect text.starts_with("FAILED: {headline(misuse)}")
   expect text.lines().any(line => {
     line.contains("deliver") and (line.starts_with(">") or line.starts_with("  thread 0, since"))
   })
 
-  expect text.ends_with("\n\nThis plan repeats the run:\n{plan.text_for(setup)}")
+  expect text.ends_with("\n\nThis plan repeats the run:\n{plan.text_for(one_call)}")
 }
 
 test "a crash's steps are those of the calls under way, and of those that led up to it" {
@@ -130,14 +131,14 @@ test "a crash's steps are those of the calls under way, and of those that led up
   ]
   (thread, receiver) = each((0, 2), (1, 1), (2, 1))
   crash = Crash { thread, cause: :fault(:deadlock) }
-  expect failure(setup, run_of([[], [], []], open, crash), :crash(crash)).wanted
+  expect failure(one_call, run_of([[], [], []], open, crash), :crash(crash)).wanted
     == Wanted { receiver, others: Set.of([3, 4]), cutoff: Cutoff { run: nine_steps } }
 }
 
 fn steps_paragraph(misuse: Misuse) -> Text {
-  run = stress.run(Misbehaving { misuse }, setup, short_patience)
-  report = failure(setup, run, verdict.find_problem(0, run) else panic("the run passed"))
-  trail = stress.retrace(Misbehaving { misuse }, setup, report.wanted, short_patience)
+  run = stress.run(Misbehaving { misuse }, one_call, short_patience)
+  report = failure(one_call, run, verdict.find_problem(0, run) else panic("the run passed"))
+  trail = stress.retrace(Misbehaving { misuse }, one_call, report.wanted, short_patience)
 
   (before, some(after)) = report.text().cut_text("This plan") else panic("it has no plan")
   report.text_with_steps(trail).strip_prefix(before)?.strip_suffix("\nThis plan{after}")

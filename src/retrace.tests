@@ -4,12 +4,14 @@ import ./cutoff { Cutoff, StepCounts }
 import ./history { History }
 import ./kernel
 import ./misuse { Misbehaving, Misuse, short_patience }
+import ./patience { Patience }
 import ./report
 import ./scenario { CallLine }
 import ./scheduler { Turns }
+import ./setup { Seed, Setup }
 import ./signals { Delivery, Mask, Ordinary, Posting, Thread, bit }
 import ./steps { Access, Step, Trail, Wanted }
-import ./stress { Setup }
+import ./stress
 import ./student { Student }
 import ./subsystem { Subsystem }
 import ./verdict
@@ -69,7 +71,7 @@ Copier is Subsystem {
 
 test "a step that a lack of memory cut short isn't counted" with Diary = Entries {} {
   sim.allow_panics(2)  // A run that's out of memory is tried twice.
-  run = stress.run(Copier {}, one_delivery, stress.Patience { memory: 1 << 20 })
+  run = stress.run(Copier {}, one_delivery, Patience { memory: 1 << 20 })
   expect run.crash?.cause is some(:out_of_memory)
   expect run.steps.last_step() == 2000 + Diary.all().size / 2
 }
@@ -138,9 +140,7 @@ Diarist is Subsystem {
 type Few = Int where 1 <= it <= 4
 
 // A run of this size takes fewer than 200 steps.
-fn small(threads: Few, seed: stress.Seed) -> Setup {
-  Setup { threads, cap: 2, calls: :drawn(8), seed }
-}
+fn small(threads: Few, seed: Seed) -> Setup { Setup { threads, cap: 2, calls: :drawn(8), seed } }
 
 fn every_step_of(run: stress.Run) -> Wanted {
   calls = run.record.histories.flat_map(history => history.map(call => call.began))
@@ -156,10 +156,8 @@ fn retraced(setup: Setup, wanted: Wanted) -> Trail {
   stress.retrace(Diarist {}, setup, wanted) else panic("nothing stops the repeat")
 }
 
-test "the steps are what the module saw in the first run, in that order" (
-  threads: Few,
-  seed: stress.Seed,
-) with Diary = Entries {} {
+test "the steps are what the module saw in the first run, in that order" (threads: Few, seed: Seed)
+    with Diary = Entries {} {
   run = stress.run(Diarist {}, small(threads, seed))
   seen = Diary.all()
   listed = retraced(small(threads, seed), every_step_of(run)).latest
@@ -185,7 +183,7 @@ test "the steps are what the module saw in the first run, in that order" (
 
 test "a repeat ends at the first run's last step, wherever a limit on time put that" (
   threads: Few,
-  seed: stress.Seed,
+  seed: Seed,
   stop: u8,
 ) with Diary = Entries {} {
   setup = small(threads, seed)
@@ -227,7 +225,7 @@ fn number_in(word: Str) -> Int { word.trim_suffix(":").to_int() else panic("it i
 
 test "a report's steps are those of the calls that it shows, until the marked one ends" (
   threads: Few,
-  seed: stress.Seed,
+  seed: Seed,
   misuses_at: u8?,
 ) with Diary = Entries {} {
   module = Diarist { misuses_at: misuses_at.map(count => Int(count)) }
@@ -253,7 +251,7 @@ test "a report's steps are those of the calls that it shows, until the marked on
 
 test "watching a run doesn't change it, and finds as many steps as the scheduler counted" (
   threads: Few,
-  seed: stress.Seed,
+  seed: Seed,
 ) {
   run = stress.run(Student {}, small(threads, seed))
   endless = Wanted { receiver: none, cutoff: Cutoff { run: StepCounts { begun: 1 << 40 } } }

@@ -1,9 +1,11 @@
 // Cuts a failing run down to a scenario that fails the same way.
 import tasks
 import ./cuts
+import ./patience { Patience }
 import ./report { Report }
 import ./scenario { CallLine }
-import ./stress { Patience, Run, Setup }
+import ./setup { Setup }
+import ./stress { Run }
 import ./subsystem { Subsystem }
 import ./verdict
 import ./way { Way }

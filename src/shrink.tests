@@ -4,6 +4,7 @@ import ./kernel
 import ./misuse { Misbehaving, Misuse, short_patience }
 import ./plan
 import ./reference { Reference }
+import ./setup { Seed }
 import ./signals { Delivery, Mask, Ordinary, Posting, Thread, has }
 
 fn setup_in(text: Str) -> Setup {
@@ -96,7 +97,7 @@ Trapped is Subsystem {
 }
 
 // One thread posts these signals to itself.
-fn posting(numbers: [Ordinary], seed: stress.Seed) -> Setup {
+fn posting(numbers: [Ordinary], seed: Seed) -> Setup {
   lines = numbers.map(signal => CallLine { caller: 0, receiver: 0, request: :post(signal) })
   Setup { threads: 1, cap: 0, calls: :written(lines), seed }
 }

@@ -1,69 +1,18 @@
 // Runs a module once, on a freshly reset machine, and records what happens.
-import random
 import runtime
 import tasks
 import ./calls { Answer, Request }
+import ./capacity { TooLarge, TooManyThreads, has_room_for_calls, most_threads }
 import ./cutoff { StepCounts }
 import ./history { History, Record }
 import ./memory { Memory }
-import ./scenario { CallLine }
+import ./patience { Patience }
 import ./scheduler { Fault, Halt, Halted, Turns }
+import ./setup { Setup }
 import ./signals { Thread }
 import ./steps { Trail, Wanted, Watch }
 import ./subsystem { Subsystem }
 import ./workload { Action }
-
-pub type Count = Size where it >= 1
-pub type Seed = Int where it >= 0
-
-// The calls that the threads make, before the last ones that drain them.
-pub type Calls =
-  | drawn(Count)             // Each thread makes this many, which the seed decides.
-  | written(List<CallLine>)  // Each makes its own of these, in order. They name no missing thread.
-
-// All that decides a run.
-pub data Setup { threads: Count, cap: Size, calls: Calls, seed: Seed }
-
-// Counts all threads' calls, but not those that drain them.
-pub fn Setup.call_count(self) -> Size {
-  match @calls {
-    :drawn(count) => @threads * count
-    :written(lines) => lines.size
-  }
-}
-
-// Writes out the run's calls, thread by thread.
-pub fn Setup.call_lines(self) -> List<CallLine> { scenario.lines_of(@prepare().0) }
-
-// Returns each thread's calls, and the random numbers for their schedule.
-fn Setup.prepare(self) -> (List<List<Action>>, random.Rng) {
-  // The cap and the thread count are mixed in, so that one seed doesn't try one workload on all.
-  var rng = random.stream(random.stream(@seed, @threads).next(), @cap)
-  scripts = match @calls {
-    :drawn(count) => workload.scripts(edit rng, @threads, count)
-    :written(lines) => scenario.scripts(@threads, lines)
-  }
-
-  (scripts, rng)
-}
-
-// When a module counts as running away. Each is far beyond what any working call needs.
-pub data Patience {
-  // For each thread, the preemptions that may pass without any call returning.
-  preemptions: Size = 100_000,
-  // The CPU time that a module may use between two preemptions.
-  cpu: Duration = 2s,
-  // The bytes that a module may hold, on top of what the run's size calls for.
-  memory: Size = 64 << 20,
-  // The postings that the queues may hold between them, on top of one for each call.
-  postings: Size = 100_000,
-}
-
-// A thread's stack counts against the limit too, and so do copies of a queue, which grow with the
-// number of calls.
-fn Patience.memory_limit(self, setup: Setup) -> Size {
-  @memory + setup.threads * (32 << 10) + setup.call_count() * (1 << 10)
-}
 
 // Why a run ended early.
 pub type Cause = fault(Fault) | panic(tasks.StopDetails) | busy_loop | out_of_memory
@@ -79,28 +28,6 @@ pub fn Run.calls_made(self) -> Int {
 // The run was stopped for a reason that may not be the module's, such as the grader's own lack of
 // memory.
 pub data Interrupted { reason: tasks.StopReason }
-
-// Starting the threads uses the module's CPU time, and millions would use all that it has.
-pub const most_threads = 100_000
-
-pub data TooManyThreads { threads: Count }
-
-// The grader hasn't the memory for this run's calls.
-pub data TooLarge { setup: Setup }
-
-// A call takes more than this, so no run that would have fitted is refused.
-const least_bytes_per_call = 200
-
-fn has_room_for_calls(setup: Setup) -> Bool {
-  least_calls = match setup.calls {
-    :drawn(count) => setup.threads.checked_mul(count)
-    // A thread that has none of its own still makes those that drain it.
-    :written(lines) => setup.threads.checked_add(lines.size)
-  }
-
-  bytes = least_calls?.checked_mul(least_bytes_per_call) else return false
-  runtime.reserve(Size.of(bytes) else return false, is_lasting: false) is not none
-}
 
 pub fn run(module: any Subsystem, setup: Setup, patience: Patience = Patience {}) -> Run {
   claim before play(_, started, _, _) { started.threads <= 100_000 }

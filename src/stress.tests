@@ -1,6 +1,8 @@
 import sim
 import ./judge
 import ./reference { Reference }
+import ./scenario { CallLine }
+import ./setup { Seed }
 import ./signals { Mask }
 
 type Few = Int where 1 <= it <= 12

@@ -1,13 +1,15 @@
 import sim
 import ./memory { Memory }
+import ./patience { Patience }
 import ./scheduler { Turns }
-import ./stress { Setup }
+import ./setup { Seed, Setup }
+import ./stress
 import ./verdict
 
 type Few = Int where 1 <= it <= 12
 type SmallCap = Int where 0 <= it <= 5
 
-test "the worked solution passes" (threads: Few, cap: SmallCap, seed: stress.Seed) {
+test "the worked solution passes" (threads: Few, cap: SmallCap, seed: Seed) {
   run = stress.run(Student {}, Setup { threads, cap, calls: :drawn(20), seed })
   expect verdict.find_problem(cap, run) is none
 }
@@ -32,7 +34,7 @@ test "at every step, each queue is within its cap, and matches its mask unless i
   expect run.crash is none
 }
 
-test "it needs no room in the queues beyond what was posted" (threads: Few, seed: stress.Seed) {
+test "it needs no room in the queues beyond what was posted" (threads: Few, seed: Seed) {
   setup = Setup { threads, cap: 1000, calls: :drawn(20), seed }
-  expect stress.run(Student {}, setup, stress.Patience { postings: 0 }).crash is none
+  expect stress.run(Student {}, setup, Patience { postings: 0 }).crash is none
 }

@@ -1,8 +1,9 @@
 // A correct module that's as unlike the worked solution as the spec allows. The grader mustn't hold
 // a student to that solution's choices.
 import ./kernel
+import ./setup { Seed, Setup }
 import ./signals { Delivery, Mask, Ordinary, Posting, Thread, bit }
-import ./stress { Setup }
+import ./stress
 import ./subsystem { Subsystem }
 import ./verdict
 
@@ -68,7 +69,7 @@ fn take_next(thread: Thread) -> Delivery? {
 
 type Few = Int where 1 <= it <= 12
 
-test "a correct module of another design passes" (threads: Few, seed: stress.Seed) {
+test "a correct module of another design passes" (threads: Few, seed: Seed) {
   cap = each(0, 2, 100)
   run = stress.run(Unusual {}, Setup { threads, cap, calls: :drawn(20), seed })
   expect verdict.find_problem(cap, run) is none

@@ -5,9 +5,9 @@ import ./history { Record }
 import ./misuse { Misuse, run_with }
 import ./reference { Reference }
 import ./scheduler { Fault }
-import ./stress { Setup }
+import ./setup { Count, Setup }
 
-fn problem_with(misuse: Misuse, threads: stress.Count) -> Problem? {
+fn problem_with(misuse: Misuse, threads: Count) -> Problem? {
   find_problem(0, run_with(misuse, Setup { threads, cap: 0, calls: :drawn(5), seed: 1 }))
 }
 

@@ -1,7 +1,8 @@
 import sim
 import tasks
 import ./misuse { Misuse, run_with }
-import ./stress { Cause, Crash, Setup }
+import ./setup { Setup }
+import ./stress { Cause, Crash }
 
 table expected_way(misuse: Misuse) -> Way? {
   :delivers_forever                     => :unexplained

@@ -62,25 +62,32 @@ expect_refused 'student uses src/scheduler.enter' 'import ./scheduler' \
   'scheduler.enter(:calls(receiver))'
 expect_refused 'student uses src/history.History' 'import ./history { History }' \
   'History.reset(1, :nothing)'
-expect_refused 'student uses src/stress.run' 'import ./stress { Setup }' \
+expect_refused 'student uses src/stress.run' 'import ./setup { Setup }
+import ./stress' \
   '_ = stress.run(self, Setup { threads: 1, cap: 0, calls: :drawn(1), seed: 0 }) catch _ {}'
 expect_refused 'student uses src/stress.retrace' 'import ./cutoff { Cutoff, StepCounts }
 import ./steps { Wanted }
-import ./stress { Setup }' '_ = stress.retrace(self, setup, wanted)' '
+import ./setup { Setup }
+import ./stress' '_ = stress.retrace(self, one_call, wanted)' '
 const wanted = Wanted { receiver: none, cutoff: Cutoff { run: StepCounts { begun: 1 } } }
-const setup = Setup { threads: 1, cap: 0, calls: :drawn(1), seed: 0 }'
+const one_call = Setup { threads: 1, cap: 0, calls: :drawn(1), seed: 0 }'
 expect_refused 'student uses src/stress.try_alone' 'import ./stress' \
   '_ = stress.try_alone(() => {}) catch _ {}'
+expect_refused 'student uses src/capacity.has_room_for_calls' 'import ./capacity
+import ./setup { Setup }' \
+  '_ = capacity.has_room_for_calls(Setup { threads: 1, cap: 0, calls: :drawn(1), seed: 0 })'
+expect_refused 'student uses src/setup.Setup.prepare' 'import ./setup { Setup }' \
+  '_ = Setup { threads: 1, cap: 0, calls: :drawn(1), seed: 0 }.prepare()'
 expect_refused 'student uses src/grade' 'import ./grade
 import ./plan' '_ = grade.grade(self, plan.parse("", 0)) catch _ {}'
 expect_refused 'student uses src/shrink' 'import ./shrink { Failure }
 import ./cutoff { Cutoff, StepCounts }
 import ./report { Report }
 import ./steps { Wanted }
-import ./stress { Setup }' '_ = shrink.shrink(self, Failure { setup, way: none, report: blank })' '
+import ./setup { Setup }' '_ = shrink.shrink(self, Failure { setup: one_call, way: none, report: blank })' '
 const wanted = Wanted { receiver: none, cutoff: Cutoff { run: StepCounts { begun: 0 } } }
 const blank = Report { details: "", plan: "", wanted }
-const setup = Setup { threads: 1, cap: 0, calls: :drawn(1), seed: 0 }'
+const one_call = Setup { threads: 1, cap: 0, calls: :drawn(1), seed: 0 }'
 expect_refused 'student uses tasks' 'import tasks' '_ = tasks.yield_now()'
 expect_refused 'accesses `student.Tally`' '' 'Tally.add()' '
 shared port Tally = Counter { add }
