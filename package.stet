@@ -6,17 +6,18 @@ limits src/main.stet
   // A student's module has to go through src/kernel, where every access can be preempted. It can't
   // reach the grader's own state, or borrow the course's module. A line that names a port only
   // limits calls of it, and one that names its file also limits who may provide it.
-  only src/kernel, src/reference, src/stress may use src/memory.stet
-  only src/kernel, src/scheduler, src/stress may use src/scheduler.Turns
-  only src/kernel, src/reference, src/stress may use src/scheduler.stet
-  only src/grade, src/shrink may use src/stress.run
-  only src/grade may use src/stress.retrace
+  only src/driver, src/kernel, src/reference may use src/memory.stet
+  only src/containment, src/driver, src/kernel, src/scheduler, src/stress may use src/scheduler.Turns
+  only src/containment, src/driver, src/kernel, src/reference, src/stress may use src/scheduler.stet
+  only src/driver, src/kernel, src/retrace, src/stress may use src/history.stet
+  only src/driver, src/grade, src/stress may use src/containment.stet
+  only src/retrace, src/stress may use src/driver.stet
+  only src/driver, src/setup may use src/setup.Setup.prepare
   only src/stress may use src/capacity.has_room_for_calls
-  only src/stress may use src/setup.Setup.prepare
-  only src/grade may use src/stress.try_alone
+  only src/grade, src/shrink may use src/stress.run
+  only src/grade may use src/retrace.stet
   only src/grade may use src/shrink.stet
   only src/main may use src/grade.stet
-  only src/kernel, src/stress may use src/history.stet
   only src/main, src/flawed may use src/reference.stet
   only src/main may use src/flawed.stet
-  only src/capacity, src/grade, src/scheduler, src/shrink, src/stress may use tasks
+  only src/capacity, src/containment, src/grade, src/retrace, src/scheduler, src/shrink may use tasks

@@ -1,11 +1,13 @@
 // Runs a module against a whole plan.
 import tasks
 import ./capacity { TooLarge, TooManyThreads }
+import ./containment { Interrupted, try_alone }
 import ./judge { TooCostly }
 import ./plan { Plan }
 import ./report { unbuilt_text }
+import ./retrace { retrace }
 import ./shrink { Failure }
-import ./stress { Interrupted }
+import ./stress
 import ./subsystem { Subsystem }
 
 pub type Grade = passed(Totals) | failed(report: Text)
@@ -24,7 +26,7 @@ pub fn build_and_grade<M: Subsystem>(
 ) -> Grade {
   // A record can't always be copied out of the limits. But a check can't use ports, so one that
   // gets through them once is safe to run again.
-  if stress.try_alone(() => _ = build()) is some(cause) { return :failed(unbuilt_text(cause)) }
+  if try_alone(() => _ = build()) is some(cause) { return :failed(unbuilt_text(cause)) }
   grade(build(), plan, extras)
 }
 
@@ -49,7 +51,7 @@ fn report_on(module: any Subsystem, take first: Failure, extras: Extras) -> Text
   (failure, last_line) = if extras.shrinks { shrink.shrink(module, first) } else { (first, "") }
   report = failure.report
   if not extras.lists_steps { return report.text() + last_line }
-  report.text_with_steps(stress.retrace(module, failure.setup, report.wanted)) + last_line
+  report.text_with_steps(retrace(module, failure.setup, report.wanted)) + last_line
 }
 
 // This isn't told of the extras, so that they can't cost a module any of its time or memory.

@@ -1,5 +1,6 @@
 // Tests the limit on a module's memory, with a module that's correct but for what it holds.
 import sim
+import ./containment { Cause }
 import ./kernel
 import ./misuse { Misbehaving, Misuse, short_patience }
 import ./patience { Patience }
@@ -66,7 +67,7 @@ const limit = 1 << 20
 
 type Pieces = Int where 1 <= it <= 200
 
-fn cause_of_crash(store: Store, pieces: Pieces, bytes: Size) -> stress.Cause? {
+fn cause_of_crash(store: Store, pieces: Pieces, bytes: Size) -> Cause? {
   module = Hoarding { store, pieces, piece_size: bytes / pieces }
   setup = Setup { threads: 1, cap: 0, calls: :drawn(1), seed: 0 }
   stress.run(module, setup, Patience { memory: limit }).crash?.cause

@@ -6,6 +6,7 @@ import cli
 import io
 import system
 import ./capacity { TooLarge, TooManyThreads, most_threads }
+import ./containment { Interrupted }
 import ./flawed { Flaw, Flawed }
 import ./grade { Extras, Grade, build_and_grade, grade }
 import ./history { History }
@@ -16,7 +17,6 @@ import ./reference { Reference }
 import ./scheduler { Turns }
 import ./screen
 import ./setup { Setup }
-import ./stress { Interrupted }
 import ./student { Student }
 
 // Stresses the student's signal module, and prints the first history that no sequential order

@@ -2,6 +2,7 @@
 import tasks
 import unicode
 import ./calls { Answer, Call, request_text }
+import ./containment { Cause }
 import ./cutoff { Cutoff }
 import ./history { OpenCall, Overflow, Record }
 import ./judge { Objection, Unexplained }
@@ -10,7 +11,7 @@ import ./scheduler { Fault }
 import ./setup { Setup }
 import ./signals { Posting, Thread, mask_text }
 import ./steps { Access, Trail, Wanted }
-import ./stress { Cause, Crash, Run }
+import ./stress { Crash, Run }
 import ./verdict { Problem }
 
 // `wanted` picks out the steps of the calls that `details` shows.

@@ -1,19 +1,16 @@
 // Tests that repeating a run lists the steps that the module took the first time.
 import sim
 import ./cutoff { Cutoff, StepCounts }
-import ./history { History }
 import ./kernel
 import ./misuse { Misbehaving, Misuse, short_patience }
-import ./patience { Patience }
 import ./report
 import ./scenario { CallLine }
 import ./scheduler { Turns }
-import ./setup { Seed, Setup }
+import ./setup { Seed }
 import ./signals { Delivery, Mask, Ordinary, Posting, Thread, bit }
-import ./steps { Access, Step, Trail, Wanted }
+import ./steps { Access, Step }
 import ./stress
 import ./student { Student }
-import ./subsystem { Subsystem }
 import ./verdict
 
 const one_delivery = Setup {
@@ -40,7 +37,7 @@ test "a crashed run's steps leave out a misuse, and all that follows it" {
   expect run.crash is not none
 
   wanted = Wanted { receiver: 0, cutoff: Cutoff { run: run.steps } }
-  expect stress.retrace(Misbehaving { misuse }, one_delivery, wanted, short_patience) is some(trail)
+  expect retrace(Misbehaving { misuse }, one_delivery, wanted, short_patience) is some(trail)
     and trail.latest.map(step => step.access) == steps_before_crash(misuse)
 }
 
@@ -153,7 +150,7 @@ fn without_locks(listed: [Step]) -> List<Step> {
 }
 
 fn retraced(setup: Setup, wanted: Wanted) -> Trail {
-  stress.retrace(Diarist {}, setup, wanted) else panic("nothing stops the repeat")
+  retrace(Diarist {}, setup, wanted) else panic("nothing stops the repeat")
 }
 
 test "the steps are what the module saw in the first run, in that order" (threads: Few, seed: Seed)
@@ -198,7 +195,7 @@ test "a repeat that's stopped from outside lists nothing" with Diary = Entries {
   whole = every_step_of(stress.run(Diarist {}, setup))
   _ = retraced(setup, whole)
   simulate(replay: "task_panic(History.begin, {each(1, 10)})", () => {
-    expect stress.retrace(Diarist {}, setup, whole) is none
+    expect retrace(Diarist {}, setup, whole) is none
   })
 }
 
@@ -242,7 +239,7 @@ test "a report's steps are those of the calls that it shows, until the marked on
     .filter(entry => shown.has(entry.step.began) and entry.returned <= returned_before_mark)
     .map(entry => entry.step)
 
-  trail = stress.retrace(module, setup, found.wanted) else panic("nothing stops the repeat")
+  trail = retrace(module, setup, found.wanted) else panic("nothing stops the repeat")
   listed = without_locks(trail.latest)
   expect trail.latest.all(step => shown.has(step.began))
   expect listed == if trail.is_cut { expected.last_items(listed.size) } else { expected[..] }
@@ -255,7 +252,7 @@ test "watching a run doesn't change it, and finds as many steps as the scheduler
 ) {
   run = stress.run(Student {}, small(threads, seed))
   endless = Wanted { receiver: none, cutoff: Cutoff { run: StepCounts { begun: 1 << 40 } } }
-  _ = stress.retrace(Student {}, small(threads, seed), endless)
+  _ = retrace(Student {}, small(threads, seed), endless)
 
   expect History.record() == run.record
   expect History.steps_finished() == run.steps.begun

@@ -1,4 +1,5 @@
 import sim
+import ./calls { Request }
 import ./judge
 import ./reference { Reference }
 import ./scenario { CallLine }

@@ -1,8 +1,9 @@
 import sim
 import tasks
+import ./containment { Cause }
 import ./misuse { Misuse, run_with }
 import ./setup { Setup }
-import ./stress { Cause, Crash }
+import ./stress { Crash }
 
 table expected_way(misuse: Misuse) -> Way? {
   :delivers_forever                     => :unexplained

@@ -65,14 +65,15 @@ expect_refused 'student uses src/history.History' 'import ./history { History }'
 expect_refused 'student uses src/stress.run' 'import ./setup { Setup }
 import ./stress' \
   '_ = stress.run(self, Setup { threads: 1, cap: 0, calls: :drawn(1), seed: 0 }) catch _ {}'
-expect_refused 'student uses src/stress.retrace' 'import ./cutoff { Cutoff, StepCounts }
+expect_refused 'student uses src/retrace' 'import ./cutoff { Cutoff, StepCounts }
 import ./steps { Wanted }
 import ./setup { Setup }
-import ./stress' '_ = stress.retrace(self, one_call, wanted)' '
+import ./retrace' '_ = retrace.retrace(self, one_call, wanted)' '
 const wanted = Wanted { receiver: none, cutoff: Cutoff { run: StepCounts { begun: 1 } } }
 const one_call = Setup { threads: 1, cap: 0, calls: :drawn(1), seed: 0 }'
-expect_refused 'student uses src/stress.try_alone' 'import ./stress' \
-  '_ = stress.try_alone(() => {}) catch _ {}'
+expect_refused 'student uses src/containment.try_alone' 'import ./containment' \
+  '_ = containment.try_alone(() => {}) catch _ {}'
+expect_refused 'student uses src/driver' 'import ./driver' '_ = driver.step_counts()'
 expect_refused 'student uses src/capacity.has_room_for_calls' 'import ./capacity
 import ./setup { Setup }' \
   '_ = capacity.has_room_for_calls(Setup { threads: 1, cap: 0, calls: :drawn(1), seed: 0 })'
