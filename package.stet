@@ -10,14 +10,14 @@ limits src/main.stet
   only src/containment, src/driver, src/kernel, src/scheduler, src/stress may use src/scheduler.Turns
   only src/containment, src/driver, src/kernel, src/reference, src/stress may use src/scheduler.stet
   only src/driver, src/kernel, src/retrace, src/stress may use src/history.stet
-  only src/driver, src/grade, src/stress may use src/containment.stet
+  only src/driver, src/stress, src/vetting may use src/containment.stet
   only src/retrace, src/stress may use src/driver.stet
   only src/driver, src/setup may use src/setup.Setup.prepare
   only src/stress may use src/capacity.has_room_for_calls
   only src/grade, src/shrink may use src/stress.run
   only src/grade may use src/retrace.stet
   only src/grade may use src/shrink.stet
-  only src/main may use src/grade.stet
+  only src/main may use src/grade.stet, src/vetting.stet
   only src/main, src/flawed may use src/reference.stet
   only src/main may use src/flawed.stet
   only src/capacity, src/containment, src/grade, src/retrace, src/scheduler, src/shrink may use tasks

@@ -1,10 +1,9 @@
 // Runs a module against a whole plan.
 import tasks
 import ./capacity { TooLarge, TooManyThreads }
-import ./containment { Interrupted, try_alone }
+import ./containment { Interrupted }
 import ./judge { TooCostly }
 import ./plan { Plan }
-import ./report { unbuilt_text }
 import ./retrace { retrace }
 import ./shrink { Failure }
 import ./stress
@@ -17,18 +16,6 @@ pub data Totals { runs: Int = 0, calls: Int = 0, refused: Int = 0 }
 
 // What to do with a failure, beyond reporting it.
 pub data Extras { shrinks: Bool = false, lists_steps: Bool = false }
-
-// Grades the module that `build` returns, which runs any check that its record has on its fields.
-pub fn build_and_grade<M: Subsystem>(
-  build: concurrent fn() -> M,
-  plan: Plan,
-  extras: Extras,
-) -> Grade {
-  // A record can't always be copied out of the limits. But a check can't use ports, so one that
-  // gets through them once is safe to run again.
-  if try_alone(() => _ = build()) is some(cause) { return :failed(unbuilt_text(cause)) }
-  grade(build(), plan, extras)
-}
 
 // Stops at the first run that goes wrong.
 pub fn grade(module: any Subsystem, plan: Plan, extras: Extras = Extras {}) -> Grade {

@@ -8,16 +8,16 @@ import system
 import ./capacity { TooLarge, TooManyThreads, most_threads }
 import ./containment { Interrupted }
 import ./flawed { Flaw, Flawed }
-import ./grade { Extras, Grade, build_and_grade, grade }
+import ./grade { Extras, Grade, grade }
 import ./history { History }
 import ./judge { TooCostly }
 import ./memory { Memory }
 import ./plan { InvalidPlan, Plan }
 import ./reference { Reference }
 import ./scheduler { Turns }
-import ./screen
 import ./setup { Setup }
 import ./student { Student }
+import ./vetting
 
 // Stresses the student's signal module, and prints the first history that no sequential order
 // explains.
@@ -43,11 +43,8 @@ fn grade_chosen(options: Options, to_run: Plan) -> Grade uses tasks, History, Me
   extras = Extras { shrinks: options.shrink, lists_steps: options.steps }
   if options.flaw is some(flaw) { return grade(Flawed { flaw }, to_run, extras) }
   if options.reference { return grade(Reference {}, to_run, extras) }
-  if screen.student_has_atomic_block {
-    return :failed("FAILED: the module has an atomic block, so it wasn't run. Use kernel.lock.\n")
-  }
-
-  build_and_grade(() => Student {}, to_run, extras)
+  if vetting.find_defect() is some(defect) { return :failed(defect.report()) }
+  grade(Student {}, to_run, extras)
 }
 
 // Prints the message on standard error, with any control characters escaped, and returns the code.

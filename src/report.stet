@@ -2,7 +2,6 @@
 import tasks
 import unicode
 import ./calls { Answer, Call, request_text }
-import ./containment { Cause }
 import ./cutoff { Cutoff }
 import ./history { OpenCall, Overflow, Record }
 import ./judge { Objection, Unexplained }
@@ -36,20 +35,6 @@ pub fn failure(setup: Setup, run: Run, problem: Problem) -> Report {
   }
 
   Report { details, plan: plan.text_for(setup), wanted: steps_behind(run, problem) }
-}
-
-// The whole report on a module whose record couldn't be built.
-pub fn unbuilt_text(cause: Cause) -> Text {
-  trouble = match cause {
-    // That's where the record is built, and a student has nothing to look for there.
-    :panic(stop) if stop.kind == "Where" and stop.file == "src/main.stet" => "was false"
-    :panic(stop) => panic_text(stop)
-    :busy_loop => "kept computing"
-    :out_of_memory => "used too much memory"
-    :fault(_) => panic("a check on fields can't call the kernel")
-  }
-
-  "FAILED: the check on the module's fields {trouble}, so the module wasn't run.\n"
 }
 
 fn steps_behind(run: Run, problem: Problem) -> Wanted {
@@ -119,7 +104,7 @@ fn describe_crash(record: Record, crash: Crash) -> Text {
   text
 }
 
-fn panic_text(stop: tasks.StopDetails) -> Text {
+pub fn panic_text(stop: tasks.StopDetails) -> Text {
   reason = if stop.message.is_empty() { stop.kind } else { stop.message }
   "panicked at {stop.file}:{stop.line}: {reason}"
 }

@@ -79,6 +79,7 @@ import ./setup { Setup }' \
   '_ = capacity.has_room_for_calls(Setup { threads: 1, cap: 0, calls: :drawn(1), seed: 0 })'
 expect_refused 'student uses src/setup.Setup.prepare' 'import ./setup { Setup }' \
   '_ = Setup { threads: 1, cap: 0, calls: :drawn(1), seed: 0 }.prepare()'
+expect_refused 'student uses src/vetting' 'import ./vetting' '_ = vetting.find_defect() catch _ {}'
 expect_refused 'student uses src/grade' 'import ./grade
 import ./plan' '_ = grade.grade(self, plan.parse("", 0)) catch _ {}'
 expect_refused 'student uses src/shrink' 'import ./shrink { Failure }

@@ -33,6 +33,10 @@ expect_graded 0 '^PASSED: 3 runs' ./grader plan
 build_with_check '  not xs.is_sorted()'
 expect_graded 1 "^FAILED: the check on the module's fields was false" ./grader plan
 
+# A `where` that fails inside the check is a panic of the module's own, with its place.
+build_with_check '  Ordinary(xs[0] + 50) > 0'
+expect_graded 1 '^FAILED: .* panicked at src/student.stet:[0-9]*: Where' ./grader plan
+
 build_with_check '  for i in 0..xs.size { if xs[i] > xs[i + 1] { return false } }
   true'
 expect_graded 1 '^FAILED: .* panicked at src/student.stet:[0-9]*: Index' ./grader plan
