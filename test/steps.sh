@@ -1,15 +1,9 @@
 #!/bin/sh
 # Lists the steps behind failures that take a real clock, a real stack or a real size.
-set -eu
+. "$(dirname "$0")/helpers.sh"
 
-project=$(dirname "$0")/..
-cp -R "$project/package.stet" "$project/src" .
-
-# It's the worked solution, but the signal that's posted chooses a mistake to make first.
-awk '{ print } /fn post\(/ { print "    go_wrong(receiver, signal)" }' \
-  "$project/src/student.stet" > src/student.stet
-cat >> src/student.stet <<'END'
-
+# The signal that's posted chooses a mistake to make first.
+write_post 'go_wrong(receiver, signal)' '
 fn go_wrong(thread: Thread, signal: Ordinary) {
   match signal {
     1 => count_slowly(thread)
@@ -42,33 +36,25 @@ fn count_slowly(thread: Thread) {
 
 fn recurse(thread: Thread) -> Mask {
   if kernel.blocked(thread) != 0 { 0 } else { (recurse(thread) *% 3) ^ recurse(thread) }
-}
-END
-stet build --dev -o grader > out 2>&1 || { cat out; exit 1; }
+}'
+build
 
 # Takes the paragraph's first line, and a command that grades the file `plan`. With --steps, it has
 # to fail with that paragraph, and print nothing else that's new.
 expect_steps() {
   heading=$1
   shift
-  "$@" plan > plain 2> err || true
-  code=0
-  "$@" plan --steps > out 2> err || code=$?
-  if [ "$code" != 1 ] || ! grep -qxF -- "$heading" out; then
-    echo "$*: expected exit code 1 and '$heading', but got $code: $(head plan; tail out err)"
-    exit 1
-  fi
-
+  expect 1 '^FAILED' "$@" plan
+  mv out plain
+  expect 1 '^FAILED' "$@" plan --steps
+  grep -qxF -- "$heading" out || fail "$*: expected '$heading', but got: $(head plan; tail out)"
   sed "/^$heading\$/,/^\$/d" out | diff plain -
 }
 
 # Only the clock stops this one, so no two runs of it take the same number of steps. It traces each
 # count that it reads, and starts again from 0 as the run is repeated.
 printf 'threads 1\ncaps 1000000\nseeds 1\n0: post 1 to 0\n' > plan
-code=0
-./grader plan --steps > out 2> err || code=$?
-test "$code" = 1
-grep -qF 'FAILED: the threads keep taking steps' out
+expect 1 '^FAILED: the threads keep taking steps' ./grader plan --steps
 last_read=$(grep -oE 'count = [0-9]+' err | awk '$3 == 0 && NR > 1 { exit } { last = $3 } END { print last }')
 test "$last_read" -gt 0
 test "$(awk '/read queue size/ { last = $NF } END { print last }' out)" = "$last_read"
@@ -84,17 +70,18 @@ printf 'threads 200\ncaps 1\nseeds 1\n0: post 5 to 1\n' > plan
 expect_steps 'Their last 200 steps were:' ./grader
 
 # These calls take 2,000,000 steps, which wouldn't fit if they were all kept.
-{ printf 'threads 1\ncaps 1\nseeds 1\n'; yes '0: post 6 to 0' | head -n 40; } > plan
-STET_MEMORY=32M ./grader plan --steps > out
-grep -q '^PASSED: 1 run' out
+{ printf 'threads 1\ncaps 1\nseeds 1\n'; repeat 40 '0: post 6 to 0'; } > plan
+expect 0 '^PASSED: 1 run' env STET_MEMORY=32M ./grader plan --steps
 echo '0: post 7 to 0' >> plan
 expect_steps 'Their last 200 steps were:' env STET_MEMORY=32M ./grader
 
 # No call returns until nearly all of this run's 1,000,000 steps have been taken.
 printf 'threads 1000\ncaps 1\nseeds 1\n' > plan
 for thread in $(seq 0 999); do echo "$thread: post 8 to $thread"; done >> plan
-./grader plan > plain
-./grader plan --steps | diff plain -
+expect 0 '^PASSED' ./grader plan
+mv out plain
+expect 0 '^PASSED' ./grader plan --steps
+diff plain out
 
 # The report shows some 10,000 calls, of a run of 50,000.
 printf 'threads 1000\ncaps 5000\nseeds 1-4\n' > plan
@@ -103,5 +90,6 @@ expect_steps 'Their last 200 steps were:' "$PROGRAM" --flaw wasted-slot
 # A shrunk report's plan repeats its steps too.
 printf 'threads 4\ncaps 2\nseeds 1-100\n' > plan
 expect_steps 'Their steps were:' "$PROGRAM" --flaw unlocked-post --shrink
-sed '1,/^This plan repeats/d' out | "$PROGRAM" - --flaw unlocked-post --steps > repeated || true
-sed '$d' out | diff - repeated
+mv out shrunk
+plan_in shrunk | expect 1 '^FAILED' "$PROGRAM" - --flaw unlocked-post --steps
+sed '$d' shrunk | diff - out
