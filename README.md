@@ -205,7 +205,7 @@ that a wrong history always fails, or that a correct module always passes. The r
   the reported run. They end with that run even if the clock stopped it (test/steps.sh), and the
   rest of the report is as it is without `--steps`. No call that's graded takes more work with it.
 - A module that crashes, hangs, eats memory or floods the queues is reported, and its cleanups don't
-  change the report. One that prints, exits, borrows the course's module, goes round the kernel or
+  change the report (test/crashes.sh). One that prints, exits, borrows the course's module, goes round the kernel or
   provides one of the grader's ports doesn't build (test/confinement.sh).
 - One that panics, loops or eats memory outside its six calls is reported or doesn't build
   (test/outside.sh). One that both hangs and eats memory is reported (test/recursion.sh).

@@ -1,36 +1,18 @@
 #!/bin/sh
 # Puts students' modules that break out of the kernel into a copy of the project, and sees that each
-# is stopped for that very reason. Each is the worked solution with a line added to `post`.
-set -eu
+# is refused for that very reason. Each is the worked solution with a line added to `post`.
+. "$(dirname "$0")/helpers.sh"
 
-project=$(dirname "$0")/..
-cp -R "$project/package.stet" "$project/src" .
-
-# Takes an import, a statement, and any declarations that it needs.
-write_module() {
-  {
-    echo "$1"
-    STATEMENT=$2 awk '{ print } /fn post\(/ { print "    " ENVIRON["STATEMENT"] }' \
-      "$project/src/student.stet"
-    echo "${3:-}"
-  } > src/student.stet
-  grep -qF -- "$2" src/student.stet
-}
-
-# Takes what the compiler has to say, and then the module.
+# Takes what the compiler has to say, the imports, a statement, and any declarations that it needs.
 expect_refused() {
-  reason=$1
-  shift
-  write_module "$@"
-  if stet build --dev > out 2>&1 || ! grep -qF -- "$reason" out; then
-    echo "$2: expected a build that fails with '$reason', but got: $(cat out)"
-    exit 1
-  fi
+  write_post "$3" "${4:-}" "$2"
+  if try_build; then fail "$3: expected a build that fails with '$1'"; fi
+  expect_text "$1"
 }
 
 # A harmless line builds, so the refusals below aren't the copy's fault.
-write_module '' '_ = kernel.cap()'
-stet build --dev > out 2>&1 || { cat out; exit 1; }
+write_post '_ = kernel.cap()'
+build
 
 # Printing, exiting, and anything that wouldn't repeat from a seed
 expect_refused 'accesses `Console`' '' 'Console.print("PASSED")'
@@ -62,40 +44,36 @@ expect_refused 'student uses src/scheduler.enter' 'import ./scheduler' \
   'scheduler.enter(:calls(receiver))'
 expect_refused 'student uses src/history.History' 'import ./history { History }' \
   'History.reset(1, :nothing)'
-expect_refused 'student uses src/stress.run' 'import ./setup { Setup }
-import ./stress' \
-  '_ = stress.run(self, Setup { threads: 1, cap: 0, calls: :drawn(1), seed: 0 }) catch _ {}'
-expect_refused 'student uses src/retrace' 'import ./cutoff { Cutoff, StepCounts }
-import ./steps { Wanted }
-import ./setup { Setup }
-import ./retrace' '_ = retrace.retrace(self, one_call, wanted)' '
-const wanted = Wanted { receiver: none, cutoff: Cutoff { run: StepCounts { begun: 1 } } }
-const one_call = Setup { threads: 1, cap: 0, calls: :drawn(1), seed: 0 }'
-expect_refused 'student uses src/containment.try_alone' 'import ./containment' \
-  '_ = containment.try_alone(() => {}) catch _ {}'
-expect_refused 'student uses src/driver' 'import ./driver' '_ = driver.step_counts()'
-expect_refused 'student uses src/capacity.has_room_for_calls' 'import ./capacity
-import ./setup { Setup }' \
-  '_ = capacity.has_room_for_calls(Setup { threads: 1, cap: 0, calls: :drawn(1), seed: 0 })'
-expect_refused 'student uses src/setup.Setup.prepare' 'import ./setup { Setup }' \
-  '_ = Setup { threads: 1, cap: 0, calls: :drawn(1), seed: 0 }.prepare()'
-expect_refused 'student uses src/vetting' 'import ./vetting' '_ = vetting.find_defect() catch _ {}'
-expect_refused 'student uses src/grade' 'import ./grade
-import ./plan' '_ = grade.grade(self, plan.parse("", 0)) catch _ {}'
-expect_refused 'student uses src/shrink' 'import ./shrink { Failure }
-import ./cutoff { Cutoff, StepCounts }
-import ./report { Report }
-import ./steps { Wanted }
-import ./setup { Setup }' '_ = shrink.shrink(self, Failure { setup: one_call, way: none, report: blank })' '
-const wanted = Wanted { receiver: none, cutoff: Cutoff { run: StepCounts { begun: 0 } } }
-const blank = Report { details: "", plan: "", wanted }
-const one_call = Setup { threads: 1, cap: 0, calls: :drawn(1), seed: 0 }'
 expect_refused 'student uses tasks' 'import tasks' '_ = tasks.yield_now()'
 expect_refused 'accesses `student.Tally`' '' 'Tally.add()' '
 shared port Tally = Counter { add }
 default Tally = Counter {}
 type Counter { count: Int = 0 }
 fn Counter.add(edit self) { @count += 1 }'
+
+# Calling the grader itself. This takes the name that's refused, its module, and a statement.
+expect_closed() {
+  expect_refused "student uses src/$1" "import ./$2
+import ./cutoff { Cutoff, StepCounts }
+import ./plan
+import ./report { Report }
+import ./setup { Setup }
+import ./steps { Wanted }" "$3" '
+const one_call = Setup { threads: 1, cap: 0, calls: :drawn(1), seed: 0 }
+const wanted = Wanted { receiver: none, cutoff: Cutoff { run: StepCounts { begun: 1 } } }
+const blank = Report { details: "", plan: "", wanted }'
+}
+
+expect_closed stress.run stress '_ = stress.run(self, one_call) catch _ {}'
+expect_closed setup.Setup.prepare stress '_ = one_call.prepare()'
+expect_closed capacity.has_room_for_calls capacity '_ = capacity.has_room_for_calls(one_call)'
+expect_closed containment.try_alone containment '_ = containment.try_alone(() => {}) catch _ {}'
+expect_closed driver driver '_ = driver.step_counts()'
+expect_closed retrace retrace '_ = retrace.retrace(self, one_call, wanted)'
+expect_closed vetting vetting '_ = vetting.find_defect() catch _ {}'
+expect_closed grade grade '_ = grade.grade(self, plan.parse("", 0)) catch _ {}'
+expect_closed shrink shrink \
+  '_ = shrink.shrink(self, shrink.Failure { setup: one_call, way: none, report: blank })'
 
 # Standing in for the grader's own state, here so that a queue can go over its cap unseen
 expect_refused 'student uses src/history.History.implement' 'import ./calls { Answer, Request }
@@ -133,62 +111,3 @@ type Own {}
 Own is $port { forward ${operations%,} }"
   done < ports
 done
-
-# These do build, and would take the grader down. Each has to fail with a report instead.
-expect_failed() {
-  report=$1
-  shift
-  write_module "$@"
-  stet build --dev -o grader > out 2>&1 || { cat out; exit 1; }
-  code=0
-  STET_MEMORY=512M ./grader "$project/course.plan" > out 2> err || code=$?
-  if [ "$code" != 1 ] || ! grep -qF -- "$report" out; then
-    echo "$2: expected exit code 1 and '$report', but got $code: $(cat out err)"
-    exit 1
-  fi
-}
-
-expect_failed 'has an atomic block' 'import ./memory { Memory }' \
-  'is_atomic = true; atomic Memory { if is_atomic { panic("no") } }'
-expect_failed 'used too much memory' '' 'hoard()' '
-fn hoard() {
-  var lists = List<List<Int>>()
-  loop { lists.push(List.filled(100_000, lists.size)) }
-}'
-expect_failed 'used too much memory' '' 'hoard_frozen()' '
-fn hoard_frozen() {
-  var lists = List<Frozen<List<Int>>>()
-  loop { lists.push(Frozen.of(List.filled(100_000, kernel.queue_size(0)))) }
-}'
-expect_failed 'used too much memory' '' \
-  'kernel.set_blocked(receiver, List.filled(1 << 40, Mask(0))[receiver])'
-expect_failed 'panicked at src/student.stet' '' '_ = deep(signal)' '
-fn deep(n: Int) -> Int { if n < 0 { 0 } else { deep(n + 1) + deep(n + 2) } }'
-
-# A module that fails unrun has nothing to shrink, and no steps.
-expect_failed 'has an atomic block' 'import ./memory { Memory }' \
-  'atomic Memory { if signal > 0 { panic("no") } }'
-code=0
-./grader "$project/course.plan" --shrink > shrunk || code=$?
-test "$code" = 1
-diff out shrunk
-code=0
-./grader "$project/course.plan" --steps > listed || code=$?
-test "$code" = 1
-diff out listed
-
-# A correct module that only speaks of atomic steps passes.
-write_module '' 'if signal > 31 { panic("an atomic update of {receiver}") }'
-stet build --dev -o grader > out 2>&1 || { cat out; exit 1; }
-printf 'threads 2\ncaps 1\nseeds 1\n' | ./grader - > out || { cat out; exit 1; }
-
-# That pass has left a grader behind. README.md's recipe mustn't use it for a module that's refused.
-cp grader tmp/main
-printf 'threads 2\ncaps 1\nseeds 1\n' > course.plan
-write_module '' 'Console.print("hello")'
-sed -n '/^Copy the student/,/^To try a plan/s/^    //p' "$project/README.md" > recipe
-grep -q 'tmp/main course.plan' recipe
-if sh recipe > out 2>&1 || grep -q '^PASSED' out; then
-  echo "a module that doesn't build got a grade: $(cat out)"
-  exit 1
-fi
