@@ -1,16 +1,17 @@
 // Tests that a report names what ended the run, whatever a module's cleanups do afterward.
 import sim
+import ./helpers { Quirk, Quirky }
 import ./kernel
+import ./misuse { Misuse }
 import ./patience { Patience }
 import ./reference { Reference }
 import ./report
 import ./setup { Seed, Setup }
-import ./signals { Delivery, Mask, Ordinary, Posting, Thread }
+import ./signals { Delivery, Posting, Thread }
 import ./stress
-import ./subsystem { Subsystem }
 import ./verdict
 
-type Mistake = panics | computes_forever | locks_twice | reads_missing_thread
+type Mistake = Misuse where it is :panics | :computes_forever | :locks_twice | :reads_missing_thread
 type Cleanup = nothing | unlocks | locks | overfills | reads_missing_thread | panics
 
 unique type Guard { thread: Thread, action: Cleanup } cleanup clean_up(thread, action)
@@ -28,27 +29,15 @@ fn clean_up(thread: Thread, action: Cleanup) {
   }
 }
 
-// It's the reference module, but it holds a lock as it delivers, and thread 1 may make a mistake
-// there. A cleanup that does anything but unlock only runs in calls that don't return.
+// It holds a lock as it delivers, and thread 1 may make a mistake there. A cleanup that does
+// anything but unlock only runs in calls that don't return.
 data Guarded { mistake: Mistake?, action: Cleanup }
 
-Guarded is Subsystem {
-  fn post(self, receiver: Thread, signal: Ordinary) { Reference {}.post(receiver, signal) }
-
-  fn post_queued(self, receiver: Thread, posting: Posting) -> Bool {
-    Reference {}.post_queued(receiver, posting)
-  }
-
-  fn block(self, thread: Thread, mask: Mask) { Reference {}.block(thread, mask) }
-
-  fn unblock(self, thread: Thread, mask: Mask) { Reference {}.unblock(thread, mask) }
-
-  fn pending(self, thread: Thread) -> Mask { Reference {}.pending(thread) }
-
+Guarded is Quirk {
   fn deliver(self, thread: Thread) -> Delivery? {
     kernel.lock(thread)
     guard = Guard { thread, action: @action }
-    if thread == 1 and @mistake is some(mistake) { make(mistake, thread) }
+    if thread == 1 and @mistake is some(mistake) { return mistake.deliver(thread) }
     delivery = Reference {}.deliver(thread)
     if @action is :unlocks { return delivery }
     kernel.unlock(thread)
@@ -57,34 +46,22 @@ Guarded is Subsystem {
   }
 }
 
-fn make(mistake: Mistake, thread: Thread) {
-  match mistake {
-    :panics => panic("not written yet")
-    :computes_forever => {
-      var odd: u64 = 1
-      while odd != 0 { odd = odd *% 3 +% 2 }
-    }
-    :locks_twice => kernel.lock(thread)
-    :reads_missing_thread => _ = kernel.pending(99)
-  }
-}
-
 test "a correct module that releases its locks by a cleanup passes" (seed: Seed) {
-  module = Guarded { mistake: none, action: :unlocks }
+  module = Quirky(Guarded { mistake: none, action: :unlocks })
   run = stress.run(module, Setup { threads: 3, cap: 1, calls: :drawn(20), seed })
   expect verdict.find_problem(1, run) is none
 }
 
 test "the thread that panics is blamed, though its lock is released afterward" {
   sim.allow_panics(1)
-  module = Guarded { mistake: :panics, action: :unlocks }
+  module = Quirky(Guarded { mistake: :panics, action: :unlocks })
   run = stress.run(module, Setup { threads: 3, cap: 1, calls: :drawn(5), seed: each(0..10) })
   expect run.crash?.thread == 1
 }
 
-fn report_on(module: Guarded, seed: Seed) -> Text {
+fn report_on(guarded: Guarded, seed: Seed) -> Text {
   setup = Setup { threads: 3, cap: 1, calls: :drawn(5), seed }
-  run = stress.run(module, setup, Patience { cpu: 50ms })
+  run = stress.run(Quirky(guarded), setup, Patience { cpu: 50ms })
   problem = verdict.find_problem(setup.cap, run) else panic("thread 1 takes a delivery")
   report.failure(setup, run, problem).text()
 }

@@ -1,14 +1,14 @@
 // Tests the limit on a module's memory, with a module that's correct but for what it holds.
 import sim
 import ./containment { Cause }
+import ./helpers { Quirk, Quirky }
 import ./kernel
-import ./misuse { Misbehaving, Misuse, short_patience }
+import ./misuse { Misuse, short_patience }
 import ./patience { Patience }
 import ./reference { Reference }
 import ./setup { Seed, Setup }
-import ./signals { Delivery, Mask, Ordinary, Posting, Thread }
+import ./signals { Delivery, Mask, Thread }
 import ./stress
-import ./subsystem { Subsystem }
 import ./verdict
 
 type Store = list | text | boxed | map | deque | frozen | frozen_text
@@ -42,19 +42,7 @@ fn Piece.new(store: Store, size: Size) -> Piece {
 // It holds its pieces while it reads the pending mask, and then frees them.
 data Hoarding { store: Store, pieces: Size, piece_size: Size }
 
-Hoarding is Subsystem {
-  fn post(self, receiver: Thread, signal: Ordinary) { Reference {}.post(receiver, signal) }
-
-  fn post_queued(self, receiver: Thread, posting: Posting) -> Bool {
-    Reference {}.post_queued(receiver, posting)
-  }
-
-  fn block(self, thread: Thread, mask: Mask) { Reference {}.block(thread, mask) }
-
-  fn unblock(self, thread: Thread, mask: Mask) { Reference {}.unblock(thread, mask) }
-
-  fn deliver(self, thread: Thread) -> Delivery? { Reference {}.deliver(thread) }
-
+Hoarding is Quirk {
   fn pending(self, thread: Thread) -> Mask {
     hoard = List.filled_by(@pieces, _ => Piece.new(@store, @piece_size))
     mask = kernel.pending(thread)
@@ -68,7 +56,7 @@ const limit = 1 << 20
 type Pieces = Int where 1 <= it <= 200
 
 fn cause_of_crash(store: Store, pieces: Pieces, bytes: Size) -> Cause? {
-  module = Hoarding { store, pieces, piece_size: bytes / pieces }
+  module = Quirky(Hoarding { store, pieces, piece_size: bytes / pieces })
   setup = Setup { threads: 1, cap: 0, calls: :drawn(1), seed: 0 }
   stress.run(module, setup, Patience { memory: limit }).crash?.cause
 }
@@ -90,22 +78,10 @@ fn Hunger.eats(edit self) -> Bool { not replace(edit @is_fed, true) }
 // mistake or none. So it's like a module that's stopped for memory in one try and not in the next.
 data Fickle { later: Misuse? }
 
-Fickle is Subsystem {
-  fn post(self, receiver: Thread, signal: Ordinary) { Reference {}.post(receiver, signal) }
-
-  fn post_queued(self, receiver: Thread, posting: Posting) -> Bool {
-    Reference {}.post_queued(receiver, posting)
-  }
-
-  fn block(self, thread: Thread, mask: Mask) { Reference {}.block(thread, mask) }
-
-  fn unblock(self, thread: Thread, mask: Mask) { Reference {}.unblock(thread, mask) }
-
-  fn pending(self, thread: Thread) -> Mask { Reference {}.pending(thread) }
-
+Fickle is Quirk {
   fn deliver(self, thread: Thread) -> Delivery? {
     chosen: Misuse? = if Appetite.eats() { :allocates_forever } else { @later }
-    if chosen is some(misuse) { return Misbehaving { misuse }.deliver(thread) }
+    if chosen is some(misuse) { return misuse.deliver(thread) }
     Reference {}.deliver(thread)
   }
 }
@@ -119,9 +95,10 @@ test "a run that the grader has room for gets a verdict, however its second try 
 ) with Appetite = Hunger {} {
   sim.allow_panics(4)
   setup = Setup { threads, cap: 0, calls: :drawn(3), seed }
-  problem = verdict.find_problem(0, stress.run(Fickle { later }, setup, short_patience))
+  problem = verdict.find_problem(0, stress.run(Quirky(Fickle { later }), setup, short_patience))
   expect (problem is none) == (later is none)
 
   // It's the verdict on a module that only makes the later mistake.
-  expect problem == verdict.find_problem(0, stress.run(Fickle { later }, setup, short_patience))
+  expect problem
+    == verdict.find_problem(0, stress.run(Quirky(Fickle { later }), setup, short_patience))
 }

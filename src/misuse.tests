@@ -1,11 +1,11 @@
 // A module that misbehaves in a chosen way, for the tests of what the grader then reports.
+import ./helpers { Quirk, Quirky }
 import ./kernel
 import ./patience { Patience }
 import ./reference { Reference }
 import ./setup { Setup }
-import ./signals { Delivery, Mask, Ordinary, Posting, Thread }
+import ./signals { Delivery, Mask, Posting, Thread }
 import ./stress { Run }
-import ./subsystem { Subsystem }
 
 pub type Misuse =
   | panics
@@ -25,24 +25,10 @@ pub type Misuse =
   | overfills_briefly
   | delivers_forever
 
-// It's the reference module, but for what it does as it takes a delivery.
-pub data Misbehaving { misuse: Misuse }
-
-pub Misbehaving is Subsystem {
-  fn post(self, receiver: Thread, signal: Ordinary) { Reference {}.post(receiver, signal) }
-
-  fn post_queued(self, receiver: Thread, posting: Posting) -> Bool {
-    Reference {}.post_queued(receiver, posting)
-  }
-
-  fn block(self, thread: Thread, mask: Mask) { Reference {}.block(thread, mask) }
-
-  fn unblock(self, thread: Thread, mask: Mask) { Reference {}.unblock(thread, mask) }
-
-  fn pending(self, thread: Thread) -> Mask { Reference {}.pending(thread) }
-
+// A module makes its misuse as it takes a delivery.
+pub Misuse is Quirk {
   fn deliver(self, thread: Thread) -> Delivery? {
-    match @misuse {
+    match self {
       :panics => panic("not written yet")
       :computes_forever => {
         var odd: u64 = 1
@@ -87,5 +73,5 @@ pub Misbehaving is Subsystem {
 pub const short_patience = Patience { preemptions: 100, cpu: 200ms, memory: 1 << 20, postings: 50 }
 
 pub fn run_with(misuse: Misuse, setup: Setup) -> Run {
-  stress.run(Misbehaving { misuse }, setup, short_patience)
+  stress.run(Quirky(misuse), setup, short_patience)
 }

@@ -1,6 +1,7 @@
 import sim
 import ./cutoff { StepCounts }
-import ./misuse { Misbehaving, Misuse, run_with, short_patience }
+import ./helpers { Quirky }
+import ./misuse { Misuse, run_with, short_patience }
 import ./retrace { retrace }
 import ./signals { bit }
 import ./steps { Step }
@@ -137,9 +138,9 @@ test "a crash's steps are those of the calls under way, and of those that led up
 }
 
 fn steps_paragraph(misuse: Misuse) -> Text {
-  run = stress.run(Misbehaving { misuse }, one_call, short_patience)
+  run = stress.run(Quirky(misuse), one_call, short_patience)
   report = failure(one_call, run, verdict.find_problem(0, run) else panic("the run passed"))
-  trail = retrace(Misbehaving { misuse }, one_call, report.wanted, short_patience)
+  trail = retrace(Quirky(misuse), one_call, report.wanted, short_patience)
 
   (before, some(after)) = report.text().cut_text("This plan") else panic("it has no plan")
   report.text_with_steps(trail).strip_prefix(before)?.strip_suffix("\nThis plan{after}")

@@ -1,8 +1,9 @@
 // Tests that repeating a run lists the steps that the module took the first time.
 import sim
 import ./cutoff { Cutoff, StepCounts }
+import ./helpers { Quirky }
 import ./kernel
-import ./misuse { Misbehaving, Misuse, short_patience }
+import ./misuse { Misuse, short_patience }
 import ./report
 import ./scenario { CallLine }
 import ./scheduler { Turns }
@@ -33,11 +34,11 @@ table steps_before_crash(misuse: Misuse) -> List<Access> {
 test "a crashed run's steps leave out a misuse, and all that follows it" {
   sim.allow_panics(2)  // A run that's out of memory is tried twice, and a spin is repeated.
   misuse = each(Misuse.all.filter(one => one is not :overfills_briefly | :delivers_forever))
-  run = stress.run(Misbehaving { misuse }, one_delivery, short_patience)
+  run = stress.run(Quirky(misuse), one_delivery, short_patience)
   expect run.crash is not none
 
   wanted = Wanted { receiver: 0, cutoff: Cutoff { run: run.steps } }
-  expect retrace(Misbehaving { misuse }, one_delivery, wanted, short_patience) is some(trail)
+  expect retrace(Quirky(misuse), one_delivery, wanted, short_patience) is some(trail)
     and trail.latest.map(step => step.access) == steps_before_crash(misuse)
 }
 

@@ -1,11 +1,12 @@
 import sim
 import ./flawed { Flaw, Flawed }
+import ./helpers { Quirk, Quirky }
 import ./kernel
-import ./misuse { Misbehaving, Misuse, short_patience }
+import ./misuse { Misuse, short_patience }
 import ./plan
 import ./reference { Reference }
 import ./setup { Seed }
-import ./signals { Delivery, Mask, Ordinary, Posting, Thread, has }
+import ./signals { Delivery, Ordinary, Thread, has }
 
 fn setup_in(text: Str) -> Setup {
   var all = List<Setup>()
@@ -71,27 +72,15 @@ test "each flaw shrinks to a true report, on its lowest seed, with no call to sp
   }
 }
 
-// It's the reference module, until it takes a delivery while signal 2 is pending. Then it
-// misbehaves in one way if 3 is pending too, and perhaps in another if it isn't.
+// It's correct until it takes a delivery while signal 2 is pending. Then it misbehaves in one way
+// if 3 is pending too, and perhaps in another if it isn't.
 data Trapped { with_both: Misuse, with_one: Misuse? = none }
 
-Trapped is Subsystem {
-  fn post(self, receiver: Thread, signal: Ordinary) { Reference {}.post(receiver, signal) }
-
-  fn post_queued(self, receiver: Thread, posting: Posting) -> Bool {
-    Reference {}.post_queued(receiver, posting)
-  }
-
-  fn block(self, thread: Thread, mask: Mask) { Reference {}.block(thread, mask) }
-
-  fn unblock(self, thread: Thread, mask: Mask) { Reference {}.unblock(thread, mask) }
-
-  fn pending(self, thread: Thread) -> Mask { Reference {}.pending(thread) }
-
+Trapped is Quirk {
   fn deliver(self, thread: Thread) -> Delivery? {
     mask = kernel.pending(thread)
     chosen: Misuse? = if has(mask, 3) { @with_both } else { @with_one }
-    if has(mask, 2) and chosen is some(misuse) { return Misbehaving { misuse }.deliver(thread) }
+    if has(mask, 2) and chosen is some(misuse) { return misuse.deliver(thread) }
     Reference {}.deliver(thread)
   }
 }
@@ -131,25 +120,26 @@ test "a smaller scenario only counts if it fails the same way" {
   set_time_limit(120s)
   sim.allow_panics(1000)
   with_both = each(shrinkable)
-  module = Trapped { with_both, with_one: each(shrinkable.filter(other => other != with_both)) }
+  module =
+    Quirky(Trapped { with_both, with_one: each(shrinkable.filter(other => other != with_both)) })
   expect shrunk(module)
     == "{report_on(module, posting([2, 3], seed: 1))}# Shrunk from 6 calls to 2.\n"
 }
 
 test "one call is kept, even if the drain fails by itself" {
-  module = Misbehaving { misuse: :keeps_lock }
+  module = Quirky(Misuse.keeps_lock)
   expect shrunk(module) == "{report_on(module, posting([2], seed: 1))}# Shrunk from 6 calls to 1.\n"
 }
 
 test "a hang, a flood or eaten memory is never shrunk" {
   sim.allow_panics(4)  // There's none to spare for a trial.
-  module = Trapped { with_both: each(runaways) }
+  module = Quirky(Trapped { with_both: each(runaways) })
   expect shrunk(module) == "{report_on(module, six_calls)}# Not shrunk.\n"
 }
 
 test "shrinking stops at the first trial that hangs, eats memory or floods the queues" {
   sim.allow_panics(2)  // A run that's out of memory is tried twice.
-  module = Trapped { with_both: :keeps_lock, with_one: each(runaways) }
+  module = Quirky(Trapped { with_both: :keeps_lock, with_one: each(runaways) })
   expect shrunk(module)
     == "{report_on(module, posting([2, 3, 4], seed: 1))}# Shrunk from 6 calls to 3, and stopped early.\n"
 }
@@ -157,7 +147,7 @@ test "shrinking stops at the first trial that hangs, eats memory or floods the q
 test "shrinking stops once its trials have made enough calls, counting those that end a run" {
   // The first trial posts three signals, unblocks, delivers four times and reads the mask. The
   // second, which has the same seed, is of one call.
-  module = Misbehaving { misuse: :overfills_briefly }
+  module = Quirky(Misuse.overfills_briefly)
   expect shrunk(module, budget: 9)
     == "{report_on(module, posting([2, 3, 4], seed: 1))}# Shrunk from 6 calls to 3, and stopped early.\n"
   expect shrunk(module, budget: 10)
@@ -166,18 +156,18 @@ test "shrinking stops once its trials have made enough calls, counting those tha
 
 test "a call that never returns is counted too" {
   // The first trial posts three signals, unblocks, and is stopped in a delivery.
-  module = Misbehaving { misuse: :locks_twice }
+  module = Quirky(Misuse.locks_twice)
   expect shrunk(module, budget: 5).ends_with("to 3, and stopped early.\n")
   expect shrunk(module, budget: 6).ends_with("to 1.\n")
 }
 
 test "a stop before anything was left out keeps the usual report" {
-  module = Trapped { with_both: :keeps_lock }
+  module = Quirky(Trapped { with_both: :keeps_lock })
   expect shrunk(module, budget: 0) == "{report_on(module, six_calls)}# Not shrunk.\n"
 }
 
 test "a trial that's stopped from outside only ends the shrinking" {
-  module = Misbehaving { misuse: :keeps_lock }
+  module = Quirky(Misuse.keeps_lock)
   first = failure_of(module, six_calls) else panic("the run passed")
   expected = report_on(module, posting([2, 3, 4], seed: 1))
 
