@@ -1,4 +1,5 @@
 import random
+import ./helpers { UpTo }
 
 fn numbers(count: Size) -> List<Int> { List.filled_by(count, number => number) }
 
@@ -32,10 +33,8 @@ fn fails_erratically(items: [Int], seed: Int, rivals: Int?) -> Bool {
   rng.below(if rivals is none { 3 } else { 12 }) == 0
 }
 
-type Few = Int where 1 <= it <= 30
-
 test "it ends on the last list that failed, from which no single item can be left out" (
-  count: Few,
+  count: UpTo<30>,
   seed: Int,
 ) {
   var items = numbers(count), last_failed = numbers(count)

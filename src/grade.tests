@@ -1,6 +1,7 @@
 // Tests that an option which only adds to a report doesn't touch the runs that are graded.
 import runtime
 import ./flawed { Flaw, Flawed }
+import ./helpers { UpTo }
 import ./kernel
 import ./plan
 import ./signals { Delivery, Mask, Ordinary, Posting, Thread }
@@ -63,11 +64,9 @@ test "a slow module passes with --steps, and is no nearer to a limit on time" {
   expect work_of_calls(module, text, Extras { lists_steps: true }) == plain
 }
 
-type Few = Int where 1 <= it <= 3
-
 test "--steps adds no work to any call that's graded, or that shrinking tries" (
   flaw: Flaw,
-  threads: Few,
+  threads: UpTo<3>,
   seed: u8,
   shrinks: Bool,
 ) {

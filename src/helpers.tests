@@ -4,6 +4,9 @@ import ./scheduler { Halted }
 import ./signals { Delivery, Mask, Ordinary, Posting, Thread }
 import ./subsystem { Subsystem }
 
+// A count for a test to draw.
+pub type UpTo<most> = Int where 1 <= it <= most
+
 // The calls in which a test's module may differ from the reference module.
 pub trait Quirk {
   deliver(self, thread: Thread) -> Delivery? fails Halted { Reference {}.deliver(thread) }

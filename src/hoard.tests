@@ -1,7 +1,7 @@
 // Tests the limit on a module's memory, with a module that's correct but for what it holds.
 import sim
 import ./containment { Cause }
-import ./helpers { Quirk, Quirky }
+import ./helpers { Quirk, Quirky, UpTo }
 import ./kernel
 import ./misuse { Misuse, short_patience }
 import ./patience { Patience }
@@ -53,16 +53,17 @@ Hoarding is Quirk {
 
 const limit = 1 << 20
 
-type Pieces = Int where 1 <= it <= 200
-
-fn cause_of_crash(store: Store, pieces: Pieces, bytes: Size) -> Cause? {
+fn cause_of_crash(store: Store, pieces: UpTo<200>, bytes: Size) -> Cause? {
   module = Quirky(Hoarding { store, pieces, piece_size: bytes / pieces })
   setup = Setup { threads: 1, cap: 0, calls: :drawn(1), seed: 0 }
   stress.run(module, setup, Patience { memory: limit }).crash?.cause
 }
 
 // The runtime's limit is loose, by up to three times.
-test "a module is held to its limit, however it stores its bytes" (store: Store, pieces: Pieces) {
+test "a module is held to its limit, however it stores its bytes" (
+  store: Store,
+  pieces: UpTo<200>,
+) {
   sim.allow_panics(2)  // A run that's out of memory is tried twice.
   expect cause_of_crash(store, pieces, limit / 4) is none
   expect cause_of_crash(store, pieces, limit * 4) is some(:out_of_memory)
@@ -86,11 +87,9 @@ Fickle is Quirk {
   }
 }
 
-type Few = Int where 1 <= it <= 3
-
 test "a run that the grader has room for gets a verdict, however its second try ends" (
   later: Misuse?,
-  threads: Few,
+  threads: UpTo<3>,
   seed: Seed,
 ) with Appetite = Hunger {} {
   sim.allow_panics(4)

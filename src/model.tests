@@ -6,6 +6,7 @@ import sim
 import tasks
 import ./calls { Answer, Call, Request }
 import ./flawed { Flaw, Flawed }
+import ./helpers { UpTo }
 import ./history { History }
 import ./judge
 import ./memory { Memory }
@@ -207,10 +208,8 @@ test "they also agree where postings may have merged, and any one answer may be 
   }
 }
 
-type Senders = Int where 1 <= it <= 7
-
 // An order that's wrongly skipped is seldom the only one, so this takes very many calls.
-test "a long history that's explained is never blamed" (senders: Senders, seed: Seed) {
+test "a long history that's explained is never blamed" (senders: UpTo<7>, seed: Seed) {
   var rng = random.new(seed), scripts = List<List<Request>>()
   highest = rng.between(2, 4)
   for thread in 0..=senders {
@@ -226,7 +225,7 @@ test "a long history that's explained is never blamed" (senders: Senders, seed: 
 // These are too long to try every order of. The signals come highest first or are blocked, so
 // that it's only at the end that any call shows which postings merged.
 test "a history of all the ordinary signals is judged rightly, in little memory" (
-  senders: Senders,
+  senders: UpTo<7>,
   blocks: Bool,
   seed: Seed,
 ) {

@@ -1,7 +1,7 @@
 // Tests that repeating a run lists the steps that the module took the first time.
 import sim
 import ./cutoff { Cutoff, StepCounts }
-import ./helpers { Quirky }
+import ./helpers { Quirky, UpTo }
 import ./kernel
 import ./misuse { Misuse, short_patience }
 import ./report
@@ -135,10 +135,10 @@ Diarist is Subsystem {
   }
 }
 
-type Few = Int where 1 <= it <= 4
-
 // A run of this size takes fewer than 200 steps.
-fn small(threads: Few, seed: Seed) -> Setup { Setup { threads, cap: 2, calls: :drawn(8), seed } }
+fn small(threads: UpTo<4>, seed: Seed) -> Setup {
+  Setup { threads, cap: 2, calls: :drawn(8), seed }
+}
 
 fn every_step_of(run: stress.Run) -> Wanted {
   calls = run.record.histories.flat_map(history => history.map(call => call.began))
@@ -154,8 +154,10 @@ fn retraced(setup: Setup, wanted: Wanted) -> Trail {
   retrace(Diarist {}, setup, wanted) else panic("nothing stops the repeat")
 }
 
-test "the steps are what the module saw in the first run, in that order" (threads: Few, seed: Seed)
-    with Diary = Entries {} {
+test "the steps are what the module saw in the first run, in that order" (
+  threads: UpTo<4>,
+  seed: Seed,
+) with Diary = Entries {} {
   run = stress.run(Diarist {}, small(threads, seed))
   seen = Diary.all()
   listed = retraced(small(threads, seed), every_step_of(run)).latest
@@ -180,7 +182,7 @@ test "the steps are what the module saw in the first run, in that order" (thread
 }
 
 test "a repeat ends at the first run's last step, wherever a limit on time put that" (
-  threads: Few,
+  threads: UpTo<4>,
   seed: Seed,
   stop: u8,
 ) with Diary = Entries {} {
@@ -222,7 +224,7 @@ fn calls_shown(text: Str) -> (Set<Int>, Int?) {
 fn number_in(word: Str) -> Int { word.trim_suffix(":").to_int() else panic("it isn't a tick") }
 
 test "a report's steps are those of the calls that it shows, until the marked one ends" (
-  threads: Few,
+  threads: UpTo<4>,
   seed: Seed,
   misuses_at: u8?,
 ) with Diary = Entries {} {
@@ -248,7 +250,7 @@ test "a report's steps are those of the calls that it shows, until the marked on
 }
 
 test "watching a run doesn't change it, and finds as many steps as the scheduler counted" (
-  threads: Few,
+  threads: UpTo<4>,
   seed: Seed,
 ) {
   run = stress.run(Student {}, small(threads, seed))

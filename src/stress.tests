@@ -1,21 +1,20 @@
 import sim
 import ./calls { Request }
+import ./helpers { UpTo }
 import ./judge
 import ./reference { Reference }
 import ./scenario { CallLine }
 import ./setup { Seed }
 import ./signals { Mask }
 
-type Few = Int where 1 <= it <= 12
-
-test "the reference module's histories are all explained" (threads: Few, cap: u8, seed: Seed) {
+test "the reference module's histories are all explained" (threads: UpTo<12>, cap: u8, seed: Seed) {
   result = run(Reference {}, Setup { threads, cap, calls: :drawn(15), seed })
   expect result.crash is none
   expect result.record.open.all(open => open is none)
   for history in result.record.histories { expect judge.find_unexplained(cap, history) is none }
 }
 
-test "a run ends with every thread drained" (threads: Few, seed: Seed) {
+test "a run ends with every thread drained" (threads: UpTo<12>, seed: Seed) {
   result = run(Reference {}, Setup { threads, cap: 100, calls: :drawn(10), seed })
   for history in result.record.histories {
     expect history.last_items(2).map(last => last.answer) == [:nothing, :pending(0)]
@@ -76,7 +75,7 @@ test "some runs have every ordinary signal pending at once, and some every queue
 }
 
 test "each thread makes just its written calls, in order, and then those that drain it" (
-  threads: Few,
+  threads: UpTo<12>,
   values: List<(u8, u8, Request)>,
   seed: Seed,
 ) {

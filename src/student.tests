@@ -1,4 +1,5 @@
 import sim
+import ./helpers { UpTo }
 import ./memory { Memory }
 import ./patience { Patience }
 import ./scheduler { Turns }
@@ -6,10 +7,9 @@ import ./setup { Seed, Setup }
 import ./stress
 import ./verdict
 
-type Few = Int where 1 <= it <= 12
 type SmallCap = Int where 0 <= it <= 5
 
-test "the worked solution passes" (threads: Few, cap: SmallCap, seed: Seed) {
+test "the worked solution passes" (threads: UpTo<12>, cap: SmallCap, seed: Seed) {
   run = stress.run(Student {}, Setup { threads, cap, calls: :drawn(20), seed })
   expect verdict.find_problem(cap, run) is none
 }
@@ -34,7 +34,7 @@ test "at every step, each queue is within its cap, and matches its mask unless i
   expect run.crash is none
 }
 
-test "it needs no room in the queues beyond what was posted" (threads: Few, seed: Seed) {
+test "it needs no room in the queues beyond what was posted" (threads: UpTo<12>, seed: Seed) {
   setup = Setup { threads, cap: 1000, calls: :drawn(20), seed }
   expect stress.run(Student {}, setup, Patience { postings: 0 }).crash is none
 }

@@ -1,5 +1,6 @@
 // A correct module that's as unlike the worked solution as the spec allows. The grader mustn't hold
 // a student to that solution's choices.
+import ./helpers { UpTo }
 import ./kernel
 import ./setup { Seed, Setup }
 import ./signals { Delivery, Mask, Ordinary, Posting, Thread, bit }
@@ -67,9 +68,7 @@ fn take_next(thread: Thread) -> Delivery? {
   :queued(kernel.dequeue(thread, slot))
 }
 
-type Few = Int where 1 <= it <= 12
-
-test "a correct module of another design passes" (threads: Few, seed: Seed) {
+test "a correct module of another design passes" (threads: UpTo<12>, seed: Seed) {
   cap = each(0, 2, 100)
   run = stress.run(Unusual {}, Setup { threads, cap, calls: :drawn(20), seed })
   expect verdict.find_problem(cap, run) is none

@@ -1,8 +1,8 @@
-type Threads = Int where 1 <= it <= 6
+import ./helpers { UpTo }
 
 test "scripts only make calls that the module interface allows" (
   seed: Int,
-  threads: Threads,
+  threads: UpTo<6>,
   length: u8,
 ) {
   var rng = random.new(seed)
