@@ -33,7 +33,7 @@ fn fails_erratically(items: [Int], seed: Int, rivals: Int?) -> Bool {
   rng.below(if rivals is none { 3 } else { 12 }) == 0
 }
 
-test "it ends on the last list that failed, from which no single item can be left out" (
+test "shortening ends on the last list that failed, from which no single item can be left out" (
   count: UpTo<30>,
   seed: Int,
 ) {

@@ -147,7 +147,7 @@ test "a history that leaves too many orders in doubt is neither passed nor blame
   expect find_unexplained(0, history, most: 50) fails TooCostly {}
 }
 
-test "it's no longer in doubt if those signals are posted again" {
+test "tangled signals leave no doubt once they're posted again" {
   var (history, lower) = tangled(15)
   for signal in 2..32 by 2 { history.push(posts(200 + signal, 201 + signal, 1, signal)) }
   history.push(own(300, 301, :read_pending, :pending(lower)))

@@ -90,7 +90,7 @@ test "the judge blames the same call as trying every order does" (
 }
 
 // Swapping two answers makes histories that are nearly right, and that no sample module gives.
-test "they also agree when two answers are swapped" (cap: SmallCap, seed: Seed) {
+test "the judge and the model agree when two answers are swapped" (cap: SmallCap, seed: Seed) {
   var rng = random.new(seed)
   run = stress.run(Student {}, Setup { threads: 3, cap, calls: :drawn(6), seed })
   for history in run.record.histories {
@@ -103,7 +103,7 @@ test "they also agree when two answers are swapped" (cap: SmallCap, seed: Seed) 
 }
 
 // The judge skips orders that can't help, which matters most when many calls overlap.
-test "they also agree on crowded histories, whether or not the cap is the right one" {
+test "the judge and the model agree on crowded histories, even under the wrong cap" {
   (cap, judged_cap) = each((1, 1), (2, 2), (1, 2), (2, 1), (3, 2))
   for seed in 0..60 {
     run = stress.run(Student {}, Setup { threads: 5, cap, calls: :drawn(2), seed })
@@ -175,7 +175,7 @@ fn drawn_request(edit rng: random.Rng, thread: Size, signal: Ordinary) -> Reques
   }
 }
 
-test "they also agree where postings may have merged, and any one answer may be wrong" (
+test "the judge and the model agree where postings may have merged and an answer may be wrong" (
   cap: SmallCap,
   seed: Seed,
 ) {

@@ -173,7 +173,7 @@ test "a report says if its calls took no steps" {
     == "They took no steps.\n"
 }
 
-test "or if their steps couldn't be had" {
+test "a report says if its calls' steps couldn't be had" {
   expect describe_steps(none)
     == "Their steps can't be shown, since the grader couldn't repeat the run.\n"
 }

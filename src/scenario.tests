@@ -22,7 +22,7 @@ expect request_in("1: block \{ 9 9 }") == :block(bit(9))
 expect request_in("1: unblock \{}") == :unblock(0)
 expect request_in("1: unblock \{1-63}") == :unblock(signals.every_signal)
 
-test "other lines are left to the plan" {
+test "lines that aren't calls are left to the plan" {
   expect parse_line(each("", "threads 2", "threads: 2", "0 deliver", ": deliver", "-1: deliver"))
     is none
 }

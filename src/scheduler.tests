@@ -67,7 +67,7 @@ test "a thread can't leave a gate that it isn't inside" with Turns = seeded(0) {
   })
 }
 
-test "nor can it release a lock twice, or one that another thread holds" {
+test "a thread can't release a lock twice, or one that another thread holds" {
   with Turns = seeded(each(0..5)) {
     run_threads(2, _ => {
       enter(:lock(0))

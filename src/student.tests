@@ -34,7 +34,10 @@ test "at every step, each queue is within its cap, and matches its mask unless i
   expect run.crash is none
 }
 
-test "it needs no room in the queues beyond what was posted" (threads: UpTo<12>, seed: Seed) {
+test "the worked solution needs no room in the queues beyond what was posted" (
+  threads: UpTo<12>,
+  seed: Seed,
+) {
   setup = Setup { threads, cap: 1000, calls: :drawn(20), seed }
   expect stress.run(Student {}, setup, Patience { postings: 0 }).crash is none
 }
