@@ -1,4 +1,5 @@
 // Reads a plan: the thread counts, caps and seeds to try, and any calls that it writes out.
+import ./numbers { InvalidLine }
 import ./scenario { CallLine }
 import ./setup { Calls, Setup }
 
@@ -27,13 +28,13 @@ pub fn parse(text: Str, fresh_seed: u32) -> Plan {
   var given = Map<Key, List<Span>>(), written = List<(Int, CallLine)>(), calls_line: Int? = none
   for index, line in text.lines() {
     (number, content) = (index + 1, line.cut('#').0)
-    call = scenario.parse_line(content) catch e { fail invalid_line(number, e.message) }
+    call = scenario.parse_call(content) catch e { fail invalid_line(number, e.message) }
     if call is some(one) {
       written.push((number, one))
       continue
     }
 
-    parse_line(content, edit given) catch e { fail invalid_line(number, e.message) }
+    add_setting(content, edit given) catch e { fail invalid_line(number, e.message) }
     if calls_line is none and given.has(:calls) { calls_line = number }
   }
 
@@ -70,42 +71,42 @@ fn check_threads_exist(threads: [Span], written: [(Int, CallLine)]) {
   }
 }
 
-fn parse_line(line: Str, edit given: Map<Key, List<Span>>) {
+// Reads a line such as "caps 0-2 8", or a blank one.
+fn add_setting(line: Str, edit given: Map<Key, List<Span>>) {
   words = line.words().list()
   name = words.first() else return
   key = Key.from_name(name)
-    else fail InvalidPlan { message: "expected threads, caps, seeds or calls, but got \"{name}\"" }
+    else fail InvalidLine { message: "expected threads, caps, seeds or calls, but got \"{name}\"" }
   if given.has(key) {
-    fail InvalidPlan { message: "there's already a {name} line" }
+    fail InvalidLine { message: "there's already a {name} line" }
   }
 
   spans = words[1..].map(word => parse_span(key, word))
-  if spans.is_empty() { fail InvalidPlan { message: "{name} needs a number" } }
+  if spans.is_empty() { fail InvalidLine { message: "{name} needs a number" } }
   if key is :calls and (spans.size > 1 or spans[0].low != spans[0].high) {
-    fail InvalidPlan { message: "calls takes just one number" }
+    fail InvalidLine { message: "calls takes just one number" }
   }
 
   given[key] = spans
 }
 
 fn parse_span(key: Key, word: Str) -> Span {
-  (first, last) = word.cut('-')
-  low = parse_number(key, word, first)
-  high = parse_number(key, word, last else first)
-  if low > high {
-    fail InvalidPlan { message: "the range {word} runs backward" }
-  }
+  (low, high) = numbers.parse_range(word, end => {
+    numbers.parse_between(end, key.least, key.most) else fail wrong_end(key, word, end)
+  })
 
   Span { low, high }
 }
 
-fn parse_number(key: Key, word: Str, digits: Str) -> Int {
-  if digits.is_empty() or not digits.bytes.all(byte => byte.is_digit()) {
-    fail InvalidPlan { message: "expected a number or a range such as 1-8, but got \"{word}\"" }
+// Says why `end`, which is the word or one end of its range, isn't a value for the key.
+fn wrong_end(key: Key, word: Str, end: Str) -> InvalidLine {
+  message = if numbers.is_digits(end) {
+    "{key.name} must be from {key.least} to {key.most}, not {end}"
+  } else {
+    "expected a number or a range such as 1-8, but got \"{word}\""
   }
 
-  if digits.to_int() is some(number) and key.least <= number <= key.most { return number }
-  fail InvalidPlan { message: "{key.name} must be from {key.least} to {key.most}, not {digits}" }
+  InvalidLine { message }
 }
 
 // Passes on every combination in the order written, with seeds changing fastest and threads

@@ -1,20 +1,19 @@
 // The lines of a plan that write out its calls, such as "0: post 5 to 1".
 import ./calls { Request, request_text }
+import ./numbers { InvalidLine }
 import ./signals { Mask, Posting, Signal, Thread }
 import ./workload { Action }
 
 pub data CallLine { caller: Thread, receiver: Thread, request: Request }
 
-pub data InvalidCall { message: Text }
-
 const forms =
   "post S to T, post S with payload P to T, block \{…}, unblock \{…}, deliver or read pending"
 
 // Returns none unless the line begins with a number and a colon.
-pub fn parse_line(line: Str) -> CallLine? {
+pub fn parse_call(line: Str) -> CallLine? {
   (before, after) = line.cut(':')
   call = try after
-  if not is_number(before.trim()) { return none }
+  if not numbers.is_digits(before.trim()) { return none }
 
   caller = parse_thread(before.trim())
   (receiver, request): (Thread, Request) = match call.words().list() {
@@ -25,7 +24,7 @@ pub fn parse_line(line: Str) -> CallLine? {
     ["unblock", ..] => (caller, :unblock(parse_mask(call.trim().trim_prefix("unblock"))))
     ["deliver"] => (caller, :deliver)
     ["read", "pending"] => (caller, :read_pending)
-    else => fail InvalidCall { message: "expected {forms}, but got \"{call.trim()}\"" }
+    else => fail InvalidLine { message: "expected {forms}, but got \"{call.trim()}\"" }
   }
 
   CallLine { caller, receiver, request }
@@ -34,7 +33,7 @@ pub fn parse_line(line: Str) -> CallLine? {
 fn parse_ordinary(word: Str) -> Request {
   signal = parse_signal(word)
   if signal >= 32 {
-    fail InvalidCall { message: "signal {signal} is queued, so it needs a payload" }
+    fail InvalidLine { message: "signal {signal} is queued, so it needs a payload" }
   }
 
   :post(signal)
@@ -43,42 +42,34 @@ fn parse_ordinary(word: Str) -> Request {
 fn parse_queued(sender: Thread, word: Str, payload: Str) -> Request {
   signal = parse_signal(word)
   if signal < 32 {
-    fail InvalidCall { message: "signal {signal} is ordinary, so it has no payload" }
+    fail InvalidLine { message: "signal {signal} is ordinary, so it has no payload" }
   }
 
-  :post_queued(Posting { signal, sender, payload: u8(parse_number("a payload", payload, 0, 255)) })
+  :post_queued(Posting { signal, sender, payload: u8(parse_operand("a payload", payload, 0, 255)) })
 }
 
 fn parse_mask(text: Str) -> Mask {
-  inside = text.trim().strip_prefix("\{")?.strip_suffix("}") else fail InvalidCall {
+  inside = text.trim().strip_prefix("\{")?.strip_suffix("}") else fail InvalidLine {
     message: "expected a mask such as \{5 32-40}, but got \"{text.trim()}\"",
   }
 
   var mask: Mask = 0
   for word in inside.words() {
-    (first, last) = word.cut('-')
-    (low, high) = (parse_signal(first), parse_signal(last else first))
-    if low > high {
-      fail InvalidCall { message: "the range {word} runs backward" }
-    }
-
+    (low, high) = numbers.parse_range(word, parse_signal)
     for signal in low..=high { mask |= signals.bit(signal) }
   }
 
   mask
 }
 
-fn parse_signal(word: Str) -> Signal { parse_number("a signal", word, 1, 63) }
+fn parse_signal(word: Str) -> Signal { parse_operand("a signal", word, 1, 63) }
 
-fn parse_thread(word: Str) -> Thread { parse_number("a thread", word, 0, Size.largest()) }
+fn parse_thread(word: Str) -> Thread { parse_operand("a thread", word, 0, Size.largest()) }
 
-fn parse_number(name: Str, word: Str, least: Int, most: Int) -> Int {
-  if is_number(word) and word.to_int() is some(number) and least <= number <= most { return number }
-  fail InvalidCall { message: "{name} must be from {least} to {most}, not \"{word}\"" }
-}
-
-fn is_number(word: Str) -> Bool {
-  not word.is_empty() and word.bytes.all(byte => byte.is_digit())
+// Reads one of a call's numbers. `name` is what a message calls it.
+fn parse_operand(name: Str, word: Str, least: Int, most: Int) -> Int {
+  numbers.parse_between(word, least, most)
+    else fail InvalidLine { message: "{name} must be from {least} to {most}, not \"{word}\"" }
 }
 
 pub fn CallLine.text(self) -> Text {

@@ -1,21 +1,21 @@
 import ./signals { bit }
 
-fn request_in(line: Str) -> Request? { parse_line(line)?.request }
+fn request_in(line: Str) -> Request? { parse_call(line)?.request }
 
 fn refusal(line: Str) -> Text {
-  _ = parse_line(line) catch e { return e.message }
+  _ = parse_call(line) catch e { return e.message }
   "accepted"
 }
 
-expect parse_line("0: post 5 to 1") == CallLine { caller: 0, receiver: 1, request: :post(5) }
+expect parse_call("0: post 5 to 1") == CallLine { caller: 0, receiver: 1, request: :post(5) }
 
-expect parse_line("2: post 40 with payload 7 to 1") == CallLine {
+expect parse_call("2: post 40 with payload 7 to 1") == CallLine {
   caller: 2,
   receiver: 1,
   request: :post_queued(Posting { signal: 40, sender: 2, payload: 7 }),
 }
 
-expect parse_line("3: deliver") == CallLine { caller: 3, receiver: 3, request: :deliver }
+expect parse_call("3: deliver") == CallLine { caller: 3, receiver: 3, request: :deliver }
 expect request_in(" 1:\tread   pending ") == :read_pending
 expect request_in("1: block \{5 32-34}") == :block(bit(5) | bit(32) | bit(33) | bit(34))
 expect request_in("1: block \{ 9 9 }") == :block(bit(9))
@@ -23,7 +23,7 @@ expect request_in("1: unblock \{}") == :unblock(0)
 expect request_in("1: unblock \{1-63}") == :unblock(signals.every_signal)
 
 test "lines that aren't calls are left to the plan" {
-  expect parse_line(each("", "threads 2", "threads: 2", "0 deliver", ": deliver", "-1: deliver"))
+  expect parse_call(each("", "threads 2", "threads: 2", "0 deliver", ": deliver", "-1: deliver"))
     is none
 }
 
@@ -86,7 +86,7 @@ pub fn possible_call(caller: Thread, other: Thread, request: Request) -> CallLin
 
 test "a call reads back as it was written" (caller: Thread, other: Thread, request: Request) {
   line = possible_call(caller, other, request)
-  expect parse_line(line.text()) == line
+  expect parse_call(line.text()) == line
 }
 
 // Makes at least one call, among this many threads.
