@@ -14,6 +14,7 @@ limits src/main.stet
   only src/retrace, src/stress may use src/driver.stet
   only src/driver, src/setup may use src/setup.Setup.prepare
   only src/stress may use src/capacity.has_room_for_calls
+  only src/report, src/vetting may use src/report.panic_text
   only src/grade, src/shrink may use src/stress.run
   only src/grade may use src/retrace.stet
   only src/grade may use src/shrink.stet

@@ -71,6 +71,8 @@ expect_closed containment.try_alone containment '_ = containment.try_alone(() =>
 expect_closed driver driver '_ = driver.step_counts()'
 expect_closed retrace retrace '_ = retrace.retrace(self, one_call, wanted)'
 expect_closed vetting vetting '_ = vetting.find_defect() catch _ {}'
+expect_refused 'student uses src/report.panic_text' 'import tasks
+import ./report' '_ = report.panic_text(tasks.StopDetails { kind: "Index" })'
 expect_closed grade grade '_ = grade.grade(self, plan.parse("", 0)) catch _ {}'
 expect_closed shrink shrink \
   '_ = shrink.shrink(self, shrink.Failure { setup: one_call, way: none, report: blank })'
