@@ -87,6 +87,6 @@ None.
 - An `enqueue` that takes a queue over its cap is listed among the steps, and so is a `lock` that
   ends in a deadlock or is never released. The `enqueue` that's refused as a flood isn't, and nor is
   any kernel call after the run has ended.
-- With `--steps`, a module's `trace` also prints while the reported run is repeated. That repeat ends
-  with a kernel call that fails, so a module that then panics or loops prints another call stack. So
-  may one that ran out of stack.
+- With `--steps`, a module's `trace` also prints while the reported run is repeated. That repeat
+  ends with a kernel call that fails, so a module that then panics or loops prints another call
+  stack. So may one that ran out of stack.
